@@ -5,7 +5,8 @@ import json { Json }
 import keys
 import sql { Row }
 import server/auth
-import server/http { SignedIn }
+import server/http { SignedIn, Staff }
+import server/row_ids
 import server/tables
 
 // ## Callers
@@ -16,15 +17,24 @@ pub Role is Json
 pub Role is Row
 
 // The first migration adds this account, which is a manager's.
-const admin_id = 1
+pub const admin_id = 1
 
-// The admin's token is a setting.
+data TokenOwner is Row { id: Int, role: Role }
+
+// The admin's token is a setting. Every other is stored, as its hash.
 pub fn sign_in(request: http.SignInRequest, admin_token: keys.Key) -> auth.SignIn<Text> {
   proof = auth.verify_key("ADMIN_TOKEN", request.bearer(), admin_token) catch e {
     return auth.key_unavailable(e)
   }
 
-  auth.by_proof_lookup(proof, _ => :found("{admin_id}", Int(Role.manager)))
+  if proof is not none {
+    return auth.by_proof_lookup(proof, _ => :found("{admin_id}", Int(Role.manager)))
+  }
+
+  auth.by_hash(request.bearer(), hash => {
+    owner = Accounts.whole().find_by_token<TokenOwner>("token_hash", hash) else return :unknown
+    :found("{owner.id}", Int(owner.role))
+  })
 }
 
 // ## Tables
@@ -36,6 +46,15 @@ Accounts is tables.OfMember {
   member_column = "id"
 }
 
+pub Accounts is row_ids.Table {
+  Key = Int
+  fn column() -> row_ids.Column { Accounts.whole().ids_in("id") }
+}
+
 pub fn own_account(caller: SignedIn<Text>) -> sql.Rows<Accounts> {
   Accounts.readable(caller.owner())
+}
+
+pub fn accounts_for_manager(manager: Staff<Text>) -> sql.Writable<Accounts, sql.Everyone> {
+  Accounts.whole().for_staff(manager)
 }

@@ -1,16 +1,66 @@
-// The people who work in the shop.
+// The people who work in the shop. Managers add them, and hand out their tokens.
+import error
 import json { Json }
 import sql { Row }
-import server/db
-import server/http { SignedIn }
+import server/auth
+import server/db { Page, Tx }
+import server/http { Created, SignedIn, Staff }
 import server/row
+import server/row_ids { Id }
 import server/verbs { Verbs }
-import ./access { Role }
+import ./access { Accounts, Role }
+import ./inputs { Name, Paging }
 
-pub fn add_routes(edit router: http.Router<Text>) { router.read("GET /me", show_own_account) }
+pub fn add_routes(edit router: http.Router<Text>) {
+  router.read("GET /me", show_own_account)
+  router.read("GET /accounts", list_accounts)
+  router.change("POST /accounts", add_account)
 
-data Account is Json, Row { id: Int, name: Text, role: Role }
+  // A token is never stored, so a retry can't be sent the same one. It gets a new one.
+  router.change("POST /accounts/:id/token", replace_token, key: :ignored)
+  router.change("DELETE /accounts/:id/token", revoke_token)
+}
+
+data Account is Json, Row { id: Id<Accounts>, name: Text, role: Role }
 
 fn show_own_account(caller: SignedIn<Text>) -> Account {
   row.required(db.one<Account>("select * from {access.own_account(caller)}"))
+}
+
+fn list_accounts(manager: Staff<Text>, paging: Paging) -> Page<Account> {
+  db.page<Account>(access.accounts_for_manager(manager), "id", paging.page())
+}
+
+data NewAccount is Json { name: Name, role: Role }
+
+fn add_account(manager: Staff<Text>, edit tx: Tx, new: NewAccount) -> Created<Account> {
+  Created(row.required(tx.execute_one<Account>("""
+    insert into {access.accounts_for_manager(manager)} (name, role) values ({new.name}, {new.role})
+    returning *
+    """)))
+}
+
+// A stored token for the admin would outlast a change of ADMIN_TOKEN, and revoking one wouldn't
+// stop ADMIN_TOKEN from working.
+fn refuse_admin(id: Int) {
+  if id == access.admin_id {
+    fail error.conflict("The admin's token is the setting ADMIN_TOKEN.", code: "admin_token")
+  }
+}
+
+// The account's last token stops working.
+fn replace_token(manager: Staff<Text>, edit tx: Tx, id: Int) -> http.Response {
+  refuse_admin(id)
+  token = auth.new_token()
+  tx.must_change(
+    "update {access.accounts_for_manager(manager)} set token_hash = {token.hash} where id = {id}"
+  )
+  http.json_with_token(201, "token", token)
+}
+
+fn revoke_token(manager: Staff<Text>, edit tx: Tx, id: Int) {
+  refuse_admin(id)
+  tx.must_change(
+    "update {access.accounts_for_manager(manager)} set token_hash = null where id = {id}"
+  )
 }

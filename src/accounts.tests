@@ -1,5 +1,5 @@
-import server/scenarios { anonymous }
-import ./shop { admin, with_server, with_token }
+import server/scenarios { anonymous, count_writes_containing }
+import ./shop { admin, hire, with_server, with_token }
 
 with scenarios
 
@@ -8,5 +8,41 @@ test "the admin's token signs in a manager, and no other does" {
     expect admin().get("/me").body == `{"id":1,"name":"admin","role":"manager"}`
     expect anonymous().get("/me").status() == 401
     expect with_token("eve", "a-token-that-was-never-issued").get("/me").status() == 401
+  })
+}
+
+test "only managers add accounts and hand out tokens" {
+  with_server(() => {
+    (ann, meg) = (hire("ann"), hire("meg", "manager"))
+    expect ann.get("/me").body == `{"id":2,"name":"ann","role":"worker"}`
+    expect ann.get("/accounts").status() == 403
+    expect ann.post("/accounts", `{"name":"bo","role":"manager"}`).status() == 403
+    expect ann.post("/accounts/3/token", "").status() == 403
+    expect ann.delete("/accounts/3/token").status() == 403
+
+    expect meg.post("/accounts", `{"name":"bo","role":"worker"}`).status() == 201
+    expect meg.post("/accounts", `{"name":" ","role":"worker"}`).status() == 400
+    expect meg.get("/accounts").int_at("items.size") == 4
+  })
+}
+
+test "a token isn't stored, and ends when it's replaced or revoked" {
+  with_server(() => {
+    ann = hire("ann")
+    token = admin().post("/accounts/2/token", "").text_at("token")
+    expect count_writes_containing(token) == 0
+    expect ann.get("/me").status() == 401
+    expect with_token("ann", token).get("/me").status() == 200
+
+    expect admin().delete("/accounts/2/token").status() == 204
+    expect with_token("ann", token).get("/me").status() == 401
+    expect admin().post("/accounts/99/token", "").status() == 404
+  })
+}
+
+test "the admin's token can't be replaced or revoked by a request" {
+  with_server(() => {
+    expect admin().post("/accounts/1/token", "").text_at("code") == "admin_token"
+    expect admin().delete("/accounts/1/token").text_at("code") == "admin_token"
   })
 }
