@@ -58,3 +58,15 @@ pub fn own_account(caller: SignedIn<Text>) -> sql.Rows<Accounts> {
 pub fn accounts_for_manager(manager: Staff<Text>) -> sql.Writable<Accounts, sql.Everyone> {
   Accounts.whole().for_staff(manager)
 }
+
+pub type Designs {}
+Designs is tables.Shared { name = "design" }
+
+pub Designs is row_ids.Table {
+  Key = Int
+  fn column() -> row_ids.Column { Designs.whole().ids_in("id") }
+}
+
+pub fn designs() -> sql.Rows<Designs> { Designs.rows().read_only() }
+
+pub fn designs_for_manager(_: Staff<Text>) -> sql.Writable<Designs, sql.Everyone> { Designs.rows() }

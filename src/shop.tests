@@ -25,3 +25,7 @@ pub fn hire(name: Str, role: Str = "worker") -> TestClient {
     .int_at("id")
   with_token(name, admin().post("/accounts/{id}/token", "").text_at("token"))
 }
+
+pub fn given_design(name: Str) -> Int {
+  admin().post("/designs", json.object().put("name", name).finish()).int_at("id")
+}
