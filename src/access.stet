@@ -70,3 +70,16 @@ pub Designs is row_ids.Table {
 pub fn designs() -> sql.Rows<Designs> { Designs.rows().read_only() }
 
 pub fn designs_for_manager(_: Staff<Text>) -> sql.Writable<Designs, sql.Everyone> { Designs.rows() }
+
+pub type DryingTimes {}
+
+DryingTimes is tables.Shared {
+  name = "drying_time"
+  fixed = ["stage"]
+}
+
+pub fn drying_times() -> sql.Rows<DryingTimes> { DryingTimes.rows().read_only() }
+
+pub fn drying_times_for_manager(_: Staff<Text>) -> sql.Writable<DryingTimes, sql.Everyone> {
+  DryingTimes.rows()
+}

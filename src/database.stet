@@ -30,5 +30,15 @@ pub Migrations is db.Schema {
           name_key text not null unique)
         """,
     ),
+    db.step(
+      "create_drying_time",
+      """
+        create table drying_time (
+          stage text primary key,
+          seconds bigint not null check (seconds between 0 and 31622400));
+        insert into drying_time (stage, seconds)
+        values ('clean', 1800), ('coated', 3600), ('exposed', 1800), ('printed', 0)
+        """,
+    ),
   ]
 }
