@@ -83,3 +83,15 @@ pub fn drying_times() -> sql.Rows<DryingTimes> { DryingTimes.rows().read_only() 
 pub fn drying_times_for_manager(_: Staff<Text>) -> sql.Writable<DryingTimes, sql.Everyone> {
   DryingTimes.rows()
 }
+
+pub type Screens {}
+Screens is tables.Shared { name = "screen" }
+
+pub Screens is row_ids.Table {
+  Key = Int
+  fn column() -> row_ids.Column { Screens.whole().ids_in("id") }
+}
+
+pub fn screens() -> sql.Rows<Screens> { Screens.rows().read_only() }
+
+pub fn screens_for_manager(_: Staff<Text>) -> sql.Writable<Screens, sql.Everyone> { Screens.rows() }

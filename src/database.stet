@@ -40,5 +40,21 @@ pub Migrations is db.Schema {
         values ('clean', 1800), ('coated', 3600), ('exposed', 1800), ('printed', 0)
         """,
     ),
+    db.step(
+      "create_screen",
+      """
+        create table screen (
+          id bigserial primary key,
+          label text not null,
+          label_key text not null unique,
+          stage text not null default 'clean' references drying_time,
+          design_id bigint references design,
+          moved_at timestamptz,
+          constraint has_design_once_exposed
+            check ((design_id is not null) = (stage in ('exposed', 'printed'))),
+          constraint has_time_once_moved check (moved_at is not null or stage = 'clean'));
+        create index screen_by_stage on screen (stage, id)
+        """,
+    ),
   ]
 }

@@ -13,11 +13,13 @@ import ./accounts
 import ./database
 import ./designs
 import ./drying
+import ./screens
 
 fn add_routes(edit router: http.Router<Text>) {
   accounts.add_routes(edit router)
   designs.add_routes(edit router)
   drying.add_routes(edit router)
+  screens.add_routes(edit router)
   router.health("/healthz", () => true)
 }
 

@@ -29,3 +29,7 @@ pub fn hire(name: Str, role: Str = "worker") -> TestClient {
 pub fn given_design(name: Str) -> Int {
   admin().post("/designs", json.object().put("name", name).finish()).int_at("id")
 }
+
+pub fn given_screen(label: Str) -> Int {
+  admin().post("/screens", json.object().put("label", label).finish()).int_at("id")
+}

@@ -1,0 +1,85 @@
+// The shop's screens, and the stage that each is in.
+import error
+import json { Json }
+import sql { Row }
+import unicode
+import server/db { Page, Tx }
+import server/http { Created, SignedIn, Staff }
+import server/row_ids { Id }
+import server/verbs { Verbs }
+import ./access { Screens }
+import ./inputs { Name, Paging }
+import ./stages { Condition, Stage }
+
+pub fn add_routes(edit router: http.Router<Text>) {
+  router.read("GET /screens", list_screens)
+  router.query("GET /screens/:id", show_screen)
+  router.change("POST /screens", add_screen)
+}
+
+// A screen as it was at `now`. That's the database's time, so that all copies of the server agree.
+pub data Screen is Row {
+  id: Id<Screens>,
+  label: Text,
+  design_id: Int?,
+  condition: Condition,
+  now: Moment,
+}
+
+// Times are kept in whole milliseconds, so that those in a reply are exact. `now()` wouldn't do,
+// since it stands still while a transaction waits for a lock.
+pub fn rows() -> sql.Rows<Screen> {
+  """
+    select screen.*, drying_time.seconds as drying_seconds,
+      date_trunc('milliseconds', clock_timestamp()) as now
+    from {access.screens()} join {access.drying_times()} using (stage)
+    """
+}
+
+pub fn find(edit tx: Tx, id: Int) -> Screen { error.found(tx.find<Screen>(rows(), id)) }
+
+pub data ScreenView {
+  id: Id<Screens>,
+  label: Text,
+  stage: Stage,
+  design_id: Int?,
+  moved_at: Moment?,
+  ready_at: Moment?,  // It's none once the screen is dry.
+}
+
+pub ScreenView is Json { writes_null = true }
+
+pub fn Screen.view(self) -> ScreenView {
+  ScreenView {
+    id: @id,
+    label: @label,
+    stage: @condition.stage,
+    design_id: @design_id,
+    moved_at: @condition.moved_at,
+    ready_at: @condition.drying_until(@now),
+  }
+}
+
+data Filter is http.Query { stage: Stage? = none }
+
+fn list_screens(_: SignedIn<Text>, filter: Filter, paging: Paging) -> Page<ScreenView> {
+  var wanted = rows()
+  if filter.stage is some(stage) { wanted = wanted.where("stage = {stage}") }
+  page = db.page<Screen>(wanted, "id", paging.page())
+  Page { items: page.items.map(screen => screen.view()), next: page.next }
+}
+
+fn show_screen(_: SignedIn<Text>, edit tx: Tx, id: Int) -> ScreenView { find(edit tx, id).view() }
+
+data NewScreen is Json { label: Name }
+
+fn add_screen(manager: Staff<Text>, edit tx: Tx, new: NewScreen) -> Created<ScreenView> {
+  id = tx.execute_one<Int>("""
+    insert into {access.screens_for_manager(manager)} (label, label_key)
+    values ({new.label}, {unicode.name_key(new.label)})
+    on conflict (label_key) do nothing returning id
+    """)
+    else fail error.conflict("A screen already has that label.", code: "label_taken")
+
+  Created(find(edit tx, id).view())
+}
