@@ -5,9 +5,12 @@ import json { Json }
 import keys
 import sql { Row }
 import server/auth
+import server/db { Tx }
 import server/http { SignedIn, Staff }
+import server/row
 import server/row_ids
 import server/tables
+import ./stages { Stage }
 
 // ## Callers
 
@@ -84,6 +87,13 @@ pub fn drying_times_for_manager(_: Staff<Text>) -> sql.Writable<DryingTimes, sql
   DryingTimes.rows()
 }
 
+// Keeps managers from changing it until the commit. Other moves can take the same lock.
+pub fn lock_drying_time(edit tx: Tx, stage: Stage) {
+  _ = row.required(
+    tx.one<Stage>("select stage from {DryingTimes.rows()} where stage = {stage} for share")
+  )
+}
+
 pub type Screens {}
 Screens is tables.Shared { name = "screen" }
 
@@ -95,3 +105,6 @@ pub Screens is row_ids.Table {
 pub fn screens() -> sql.Rows<Screens> { Screens.rows().read_only() }
 
 pub fn screens_for_manager(_: Staff<Text>) -> sql.Writable<Screens, sql.Everyone> { Screens.rows() }
+
+// package.stet lets only moves.stet call this.
+pub fn screens_to_move(_: SignedIn<Text>) -> sql.Writable<Screens, sql.Everyone> { Screens.rows() }

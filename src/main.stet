@@ -13,6 +13,7 @@ import ./accounts
 import ./database
 import ./designs
 import ./drying
+import ./moves
 import ./screens
 
 fn add_routes(edit router: http.Router<Text>) {
@@ -20,6 +21,7 @@ fn add_routes(edit router: http.Router<Text>) {
   designs.add_routes(edit router)
   drying.add_routes(edit router)
   screens.add_routes(edit router)
+  moves.add_routes(edit router)
   router.health("/healthz", () => true)
 }
 
@@ -38,7 +40,9 @@ pub fn main() {
   // Check the settings first, since a migration can't be undone.
   http_config.validate(host)
 
-  var opened = db.open_from_settings(db.all_serializable())
+  // Moves take locks, and read what was committed while they waited. A serializable transaction
+  // could instead save a move on what it had read before a manager's change was answered.
+  var opened = db.open_from_settings(db.all_read_committed())
   opened.migrate<database.Migrations>()
 
   cores.each(config.core_count(port), _ => {

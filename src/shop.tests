@@ -2,7 +2,7 @@
 // network and clock.
 import json
 import server/db { Schema }
-import server/scenarios { TestClient, as_user }
+import server/scenarios { Reply, TestClient, as_user }
 import server/test_db
 import ./database
 import ./main
@@ -32,4 +32,20 @@ pub fn given_design(name: Str) -> Int {
 
 pub fn given_screen(label: Str) -> Int {
   admin().post("/screens", json.object().put("label", label).finish()).int_at("id")
+}
+
+pub fn set_drying(stage: Str, time: Duration) {
+  body = json.object().put("seconds", time.seconds()).finish()
+  expect admin().put("/drying-times/{stage}", body).status() == 200
+}
+
+pub fn move(by: TestClient, screen: Int, to: Str) -> Reply {
+  by.post("/screens/{screen}/moves", json.object().put("to", to).finish())
+}
+
+pub fn expose(by: TestClient, screen: Int, design: Int) -> Reply {
+  by.post(
+    "/screens/{screen}/moves",
+    json.object().put("to", "exposed").put("design_id", design).finish(),
+  )
 }

@@ -1,0 +1,100 @@
+// Moving a screen to its next stage. A move locks all that it depends on before reading it, so
+// what it has checked is still true when it commits.
+import error
+import json { Json }
+import server/db { Tx }
+import server/http { SignedIn }
+import server/verbs { Verbs }
+import ./access
+import ./screens { Screen, ScreenView }
+import ./stages { Refusal, Stage }
+
+pub fn add_routes(edit router: http.Router<Text>) {
+  router.change("POST /screens/:id/moves", move_screen)
+}
+
+// The caller names the stage, so two workers who make the same move don't move the screen twice.
+data Move is Json { to: Stage, design_id: Int? = none }
+
+type Outcome = moved(ScreenView) | refused(Refused)
+
+Outcome is http.Reply {
+  fn respond(take self) -> http.Response {
+    match self {
+      :moved(screen) => http.json(200, json.encode(screen))
+      :refused(refused) => http.json(409, json.encode(refused))
+    }
+  }
+}
+
+// This has the fields of any other error, and the facts that explain it.
+data Refused is Json {
+  error: Literal,
+  code: Literal,
+  stage: Stage,
+  next_stage: Stage,
+  ready_at: Moment?,
+}
+
+fn move_screen(caller: SignedIn<Text>, edit tx: Tx, id: Int, move: Move) -> Outcome {
+  check_design(edit tx, move)
+  screen = lock_screen(edit tx, caller, id)
+  if stages.refusal(screen.condition, false, move.to, screen.now) is some(refusal) {
+    return :refused(explain(refusal, screen))
+  }
+
+  save_move(edit tx, caller, screen, move)
+  :moved(screens.find(edit tx, id).view())
+}
+
+fn check_design(edit tx: Tx, move: Move) {
+  error.check(
+    (move.design_id is not none) == (move.to == :exposed),
+    "Send a design_id to expose a screen, and with no other move.",
+  )
+  if move.design_id is some(design_id) {
+    found = tx.one<Int>("select id from {access.designs()} where id = {design_id}")
+    _ = error.check_field("design_id", found, "isn't a design's id")
+  }
+}
+
+// Keeps the screen and its drying time from changing until the commit, and returns them.
+fn lock_screen(edit tx: Tx, caller: SignedIn<Text>, id: Int) -> Screen {
+  stage = error.found(
+    tx.one<Stage>("select stage from {access.screens_to_move(caller)} where id = {id} for update")
+  )
+  access.lock_drying_time(edit tx, stage)
+  screens.find(edit tx, id)
+}
+
+fn save_move(edit tx: Tx, caller: SignedIn<Text>, screen: Screen, move: Move) {
+  design_id = match move.to {
+    :exposed => move.design_id
+    :printed => screen.design_id
+    :clean | :coated => none
+  }
+
+  tx.must_change("""
+    update {access.screens_to_move(caller)}
+    set stage = {move.to}, design_id = {design_id}, moved_at = {screen.now}
+    where id = {screen.id}
+    """)
+}
+
+fn explain(refusal: Refusal, screen: Screen) -> Refused {
+  code: Literal = match refusal {
+    :wrong_stage => "wrong_stage"
+    :still_drying(_) => "still_drying"
+    :held => "held"
+  }
+
+  message: Literal = match refusal {
+    :wrong_stage => "That isn't the screen's next stage."
+    :still_drying(_) => "The screen hasn't had its drying time."
+    :held => "A reorder for the screen's design is pending."
+  }
+
+  stage = screen.condition.stage
+  ready_at = if refusal is :still_drying(at) { some(at) } else { none }
+  Refused { error: message, code, stage, next_stage: stage.next(), ready_at }
+}

@@ -1,0 +1,95 @@
+import tasks
+import time
+import server/scenarios { move_clock }
+import ./shop { admin, expose, given_design, given_screen, hire, move, set_drying, with_server }
+
+with scenarios
+
+fn moment_at(reply: scenarios.Reply, path: Str) -> Moment {
+  time.parse(reply.text_at(path)) else panic("it isn't a time")
+}
+
+test "a screen goes round its stages, and has a design from exposure until it's reclaimed" {
+  with_server(() => {
+    (ann, screen, design) = (hire("ann"), given_screen("A1"), given_design("Fun Run"))
+    for _ in 0..2 {
+      expect move(ann, screen, "coated").json_at("design_id") == "null"
+      move_clock(1h)
+      expect expose(ann, screen, design).int_at("design_id") == design
+      move_clock(30m)
+      expect move(ann, screen, "printed").int_at("design_id") == design
+      expect move(ann, screen, "clean").json_at("design_id") == "null"
+      move_clock(30m)
+    }
+  })
+}
+
+test "a stage can't be skipped or repeated" {
+  with_server(() => {
+    (ann, screen, design) = (hire("ann"), given_screen("A1"), given_design("Fun Run"))
+    before = ann.get("/screens/{screen}").body
+    for reply in [
+      expose(ann, screen, design),
+      move(ann, screen, "printed"),
+      move(ann, screen, "clean"),
+    ] {
+      expect reply.status() == 409 and reply.text_at("code") == "wrong_stage"
+      expect reply.text_at("stage") == "clean" and reply.text_at("next_stage") == "coated"
+    }
+
+    expect ann.get("/screens/{screen}").body == before
+  })
+}
+
+test "a move that's too early is refused, with the time that the screen will be ready" {
+  with_server(() => {
+    (ann, screen, design) = (hire("ann"), given_screen("A1"), given_design("Fun Run"))
+    coated = move(ann, screen, "coated")
+    ready_at = moment_at(coated, "moved_at") + 1h
+    expect moment_at(coated, "ready_at") == ready_at
+
+    move_clock(1h - 1s)
+    early = expose(ann, screen, design)
+    expect early.status() == 409 and early.text_at("code") == "still_drying"
+    expect moment_at(early, "ready_at") == ready_at
+    expect ann.get("/screens/{screen}").body == coated.body
+
+    move_clock(1s)
+    expect expose(ann, screen, design).status() == 200
+  })
+}
+
+test "a new drying time applies to a screen that's already drying" {
+  with_server(() => {
+    (ann, screen, design) = (hire("ann"), given_screen("A1"), given_design("Fun Run"))
+    coated_at = moment_at(move(ann, screen, "coated"), "moved_at")
+    set_drying("coated", 3h)
+    move_clock(2h)
+    expect moment_at(expose(ann, screen, design), "ready_at") == coated_at + 3h
+
+    set_drying("coated", 90m)
+    expect expose(ann, screen, design).status() == 200
+  })
+}
+
+test "exposing needs a design that exists, and no other move takes one" {
+  with_server(() => {
+    (screen, design) = (given_screen("A1"), given_design("Fun Run"))
+    set_drying("coated", 0s)
+    expect admin().post("/screens/1/moves", `{"to":"coated","design_id":1}`).status() == 400
+    expect move(admin(), screen, "coated").status() == 200
+    expect move(admin(), screen, "exposed").status() == 400
+    expect expose(admin(), screen, design + 1).status() == 400
+    expect expose(admin(), screen + 1, design).status() == 404
+  })
+}
+
+test "when two workers make the same move at once, only one does" {
+  with_server(() => {
+    (workers, screen) = ([hire("ann"), hire("bo")], given_screen("A1"))
+    set_drying("coated", 0s)
+    statuses =
+      simulate(only: [], () => tasks.map_index(2, i => move(workers[i], screen, "coated").status()))
+    expect statuses.sorted() == [200, 409]
+  })
+}
