@@ -58,6 +58,11 @@ pub fn own_account(caller: SignedIn<Text>) -> sql.Rows<Accounts> {
   Accounts.readable(caller.owner())
 }
 
+pub data AccountName is Row { id: Int, name: Text }
+
+// Everyone may see who moved a screen.
+pub fn account_names() -> sql.Rows<AccountName> { Accounts.whole().any_owner_read("true") }
+
 pub fn accounts_for_manager(manager: Staff<Text>) -> sql.Writable<Accounts, sql.Everyone> {
   Accounts.whole().for_staff(manager)
 }
@@ -108,3 +113,17 @@ pub fn screens_for_manager(_: Staff<Text>) -> sql.Writable<Screens, sql.Everyone
 
 // package.stet lets only moves.stet call this.
 pub fn screens_to_move(_: SignedIn<Text>) -> sql.Writable<Screens, sql.Everyone> { Screens.rows() }
+
+pub type StageChanges {}
+
+StageChanges is tables.OfMember {
+  name = "stage_change"
+  member_column = "moved_by"
+}
+
+pub fn stage_changes() -> sql.Rows<StageChanges> { StageChanges.whole().shared().read_only() }
+
+// A change that's added to these is recorded as the caller's. Only moves.stet may call this.
+pub fn own_stage_changes(caller: SignedIn<Text>) -> sql.Writable<StageChanges> {
+  StageChanges.writable(caller.owner())
+}

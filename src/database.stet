@@ -56,5 +56,19 @@ pub Migrations is db.Schema {
         create index screen_by_stage on screen (stage, id)
         """,
     ),
+    db.step(
+      "create_stage_change",
+      """
+        create table stage_change (
+          id bigserial primary key,
+          screen_id bigint not null references screen,
+          from_stage text not null,
+          to_stage text not null,
+          design_id bigint references design,
+          moved_by bigint not null references account,
+          moved_at timestamptz not null);
+        create index stage_change_by_screen on stage_change (screen_id, id)
+        """,
+    ),
   ]
 }

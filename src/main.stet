@@ -13,6 +13,7 @@ import ./accounts
 import ./database
 import ./designs
 import ./drying
+import ./history
 import ./moves
 import ./screens
 
@@ -22,6 +23,7 @@ fn add_routes(edit router: http.Router<Text>) {
   drying.add_routes(edit router)
   screens.add_routes(edit router)
   moves.add_routes(edit router)
+  history.add_routes(edit router)
   router.health("/healthz", () => true)
 }
 

@@ -79,6 +79,10 @@ fn save_move(edit tx: Tx, caller: SignedIn<Text>, screen: Screen, move: Move) {
     set stage = {move.to}, design_id = {design_id}, moved_at = {screen.now}
     where id = {screen.id}
     """)
+  tx.execute("""
+    insert into {access.own_stage_changes(caller)} (screen_id, from_stage, to_stage, design_id, moved_at)
+    values ({screen.id}, {screen.condition.stage}, {move.to}, {design_id else screen.design_id}, {screen.now})
+    """)
 }
 
 fn explain(refusal: Refusal, screen: Screen) -> Refused {

@@ -91,5 +91,6 @@ test "when two workers make the same move at once, only one does" {
     statuses =
       simulate(only: [], () => tasks.map_index(2, i => move(workers[i], screen, "coated").status()))
     expect statuses.sorted() == [200, 409]
+    expect admin().get("/screens/{screen}/history").int_at("items.size") == 1
   })
 }

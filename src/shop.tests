@@ -39,6 +39,10 @@ pub fn set_drying(stage: Str, time: Duration) {
   expect admin().put("/drying-times/{stage}", body).status() == 200
 }
 
+pub fn skip_drying() {
+  for stage in ["clean", "coated", "exposed", "printed"] { set_drying(stage, 0s) }
+}
+
 pub fn move(by: TestClient, screen: Int, to: Str) -> Reply {
   by.post("/screens/{screen}/moves", json.object().put("to", to).finish())
 }
