@@ -79,6 +79,11 @@ pub fn designs() -> sql.Rows<Designs> { Designs.rows().read_only() }
 
 pub fn designs_for_manager(_: Staff<Text>) -> sql.Writable<Designs, sql.Everyone> { Designs.rows() }
 
+// Has a design's new orders take turns until the commit. Returns none if there's no such design.
+pub fn lock_design(edit tx: Tx, id: Int) -> Int? {
+  tx.one<Int>("select id from {Designs.rows()} where id = {id} for no key update")
+}
+
 pub type DryingTimes {}
 
 DryingTimes is tables.Shared {
@@ -127,3 +132,19 @@ pub fn stage_changes() -> sql.Rows<StageChanges> { StageChanges.whole().shared()
 pub fn own_stage_changes(caller: SignedIn<Text>) -> sql.Writable<StageChanges> {
   StageChanges.writable(caller.owner())
 }
+
+pub type Orders {}
+
+Orders is tables.Shared {
+  name = "customer_order"
+  fixed = ["design_id", "is_reorder"]
+}
+
+pub Orders is row_ids.Table {
+  Key = Int
+  fn column() -> row_ids.Column { Orders.whole().ids_in("id") }
+}
+
+pub fn orders() -> sql.Rows<Orders> { Orders.rows().read_only() }
+
+pub fn orders_for_manager(_: Staff<Text>) -> sql.Writable<Orders, sql.Everyone> { Orders.rows() }

@@ -70,5 +70,20 @@ pub Migrations is db.Schema {
         create index stage_change_by_screen on stage_change (screen_id, id)
         """,
     ),
+    db.step(
+      "create_customer_order",
+      """
+        create table customer_order (
+          id bigserial primary key,
+          customer text not null,
+          design_id bigint not null references design,
+          is_reorder boolean not null,
+          status text not null default 'pending'
+            check (status in ('pending', 'fulfilled', 'canceled')),
+          entered_at timestamptz not null default date_trunc('milliseconds', clock_timestamp()));
+        create index customer_order_by_design on customer_order (design_id, id);
+        create index customer_order_by_status on customer_order (status, id)
+        """,
+    ),
   ]
 }

@@ -15,6 +15,7 @@ import ./designs
 import ./drying
 import ./history
 import ./moves
+import ./orders
 import ./screens
 
 fn add_routes(edit router: http.Router<Text>) {
@@ -24,6 +25,7 @@ fn add_routes(edit router: http.Router<Text>) {
   screens.add_routes(edit router)
   moves.add_routes(edit router)
   history.add_routes(edit router)
+  orders.add_routes(edit router)
   router.health("/healthz", () => true)
 }
 

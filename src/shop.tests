@@ -53,3 +53,12 @@ pub fn expose(by: TestClient, screen: Int, design: Int) -> Reply {
     json.object().put("to", "exposed").put("design_id", design).finish(),
   )
 }
+
+pub fn order(customer: Str, design: Int) -> Reply {
+  admin().post("/orders", json.object().put("customer", customer).put("design_id", design).finish())
+}
+
+pub fn reorder(customer: Str, design: Int) -> Reply {
+  body = json.object().put("customer", customer).put("design_id", design).put("is_reorder", true)
+  admin().post("/orders", body.finish())
+}
