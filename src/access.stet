@@ -79,7 +79,8 @@ pub fn designs() -> sql.Rows<Designs> { Designs.rows().read_only() }
 
 pub fn designs_for_manager(_: Staff<Text>) -> sql.Writable<Designs, sql.Everyone> { Designs.rows() }
 
-// Has a design's new orders take turns until the commit. Returns none if there's no such design.
+// Entering an order and reclaiming a screen take turns by this lock, which lasts until the commit.
+// Returns none if there's no such design.
 pub fn lock_design(edit tx: Tx, id: Int) -> Int? {
   tx.one<Int>("select id from {Designs.rows()} where id = {id} for no key update")
 }

@@ -85,5 +85,12 @@ pub Migrations is db.Schema {
         create index customer_order_by_status on customer_order (status, id)
         """,
     ),
+    db.step(
+      "index_pending_reorders",
+      """
+        create index pending_reorder_by_design on customer_order (design_id, id)
+        where is_reorder and status = 'pending'
+        """,
+    ),
   ]
 }

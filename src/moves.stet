@@ -6,6 +6,7 @@ import server/db { Tx }
 import server/http { SignedIn }
 import server/verbs { Verbs }
 import ./access
+import ./holds { Hold }
 import ./screens { Screen, ScreenView }
 import ./stages { Refusal, Stage }
 
@@ -34,13 +35,16 @@ data Refused is Json {
   stage: Stage,
   next_stage: Stage,
   ready_at: Moment?,
+  held_by: List<Hold>?,
 }
 
 fn move_screen(caller: SignedIn<Text>, edit tx: Tx, id: Int, move: Move) -> Outcome {
   check_design(edit tx, move)
   screen = lock_screen(edit tx, caller, id)
-  if stages.refusal(screen.condition, false, move.to, screen.now) is some(refusal) {
-    return :refused(explain(refusal, screen))
+  held_by = lock_holds(edit tx, screen)
+  if stages.refusal(screen.condition, not held_by.is_empty(), move.to, screen.now)
+      is some(refusal) {
+    return :refused(explain(refusal, screen, held_by))
   }
 
   save_move(edit tx, caller, screen, move)
@@ -67,6 +71,11 @@ fn lock_screen(edit tx: Tx, caller: SignedIn<Text>, id: Int) -> Screen {
   screens.find(edit tx, id)
 }
 
+fn lock_holds(edit tx: Tx, screen: Screen) -> List<Hold> {
+  if screen.condition.stage != :printed { return [] }
+  holds.lock_and_list(edit tx, screen.design_id else panic("a printed screen has a design"))
+}
+
 fn save_move(edit tx: Tx, caller: SignedIn<Text>, screen: Screen, move: Move) {
   design_id = match move.to {
     :exposed => move.design_id
@@ -85,7 +94,7 @@ fn save_move(edit tx: Tx, caller: SignedIn<Text>, screen: Screen, move: Move) {
     """)
 }
 
-fn explain(refusal: Refusal, screen: Screen) -> Refused {
+fn explain(refusal: Refusal, screen: Screen, take held_by: List<Hold>) -> Refused {
   code: Literal = match refusal {
     :wrong_stage => "wrong_stage"
     :still_drying(_) => "still_drying"
@@ -100,5 +109,12 @@ fn explain(refusal: Refusal, screen: Screen) -> Refused {
 
   stage = screen.condition.stage
   ready_at = if refusal is :still_drying(at) { some(at) } else { none }
-  Refused { error: message, code, stage, next_stage: stage.next(), ready_at }
+  Refused {
+    error: message,
+    code,
+    stage,
+    next_stage: stage.next(),
+    ready_at,
+    held_by: if held_by.is_empty() { none } else { held_by },
+  }
 }

@@ -62,3 +62,12 @@ pub fn reorder(customer: Str, design: Int) -> Reply {
   body = json.object().put("customer", customer).put("design_id", design).put("is_reorder", true)
   admin().post("/orders", body.finish())
 }
+
+// Call `skip_drying` first.
+pub fn given_printed(label: Str, design: Int) -> Int {
+  screen = given_screen(label)
+  _ = move(admin(), screen, "coated")
+  _ = expose(admin(), screen, design)
+  expect move(admin(), screen, "printed").status() == 200
+  screen
+}

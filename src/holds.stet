@@ -1,0 +1,23 @@
+// A pending reorder holds every printed screen that has its design.
+import json { Json }
+import sql { Row }
+import server/db { Tx }
+import server/row
+import server/row_ids { Id }
+import ./access { Orders }
+
+pub data Hold is Json, Row { order_id: Id<Orders>, customer: Text }
+
+pub fn pending_reorders() -> sql.Rows<Orders> {
+  access.orders().where("is_reorder and status = 'pending'")
+}
+
+// Returns what holds the design's screens, oldest first. Entering an order takes the same lock, so
+// this sees any that was on its way in, and no other can be entered until the commit.
+pub fn lock_and_list(edit tx: Tx, design_id: Int) -> List<Hold> {
+  _ = row.required(access.lock_design(edit tx, design_id))
+  tx.all<Hold>("""
+    select id as order_id, customer from {pending_reorders()} where design_id = {design_id}
+    order by id
+    """)
+}
