@@ -16,6 +16,7 @@ import ./drying
 import ./history
 import ./moves
 import ./orders
+import ./queue
 import ./screens
 
 fn add_routes(edit router: http.Router<Text>) {
@@ -26,6 +27,7 @@ fn add_routes(edit router: http.Router<Text>) {
   moves.add_routes(edit router)
   history.add_routes(edit router)
   orders.add_routes(edit router)
+  queue.add_routes(edit router)
   router.health("/healthz", () => true)
 }
 

@@ -74,3 +74,12 @@ pub fn refusal(screen: Condition, has_reorder: Bool, to: Stage, now: Moment) -> 
   if to == :clean and has_reorder { return :held }
   none
 }
+
+pub type WashStatus = washable | drying | held
+pub WashStatus is Json
+
+// What the reclaim queue says of a printed screen. One that's held may be drying too.
+pub fn wash_status(screen: Condition, has_reorder: Bool, now: Moment) -> WashStatus {
+  if has_reorder { return :held }
+  if screen.drying_until(now) is none { :washable } else { :drying }
+}
