@@ -1,5 +1,6 @@
 // The tables, and the rules that the database keeps about them.
 import server/db
+import server/db_rules
 import server/idempotency_sql
 
 pub type Migrations {}
@@ -92,5 +93,44 @@ pub Migrations is db.Schema {
         where is_reorder and status = 'pending'
         """,
     ),
+
+    // moves.stet refuses a bad move and says why. These stop one from any other route or program.
+    db_rules.on_update(
+      "stages_in_order",
+      "screen",
+      """
+        new.stage = old.stage or (old.stage, new.stage) in
+          (('clean', 'coated'), ('coated', 'exposed'), ('exposed', 'printed'), ('printed', 'clean'))
+        """,
+    ),
+    db_rules.on_update(
+      "dries_before_moving",
+      "screen",
+      """
+        new.stage = old.stage or old.moved_at is null or new.moved_at >= old.moved_at
+          + (select seconds from drying_time where stage = old.stage) * interval '1 second'
+        """,
+    ),
+    db_rules.on_update(
+      "reorder_holds_screen",
+      "screen",
+      """
+        new.design_id is not distinct from old.design_id or not exists (
+          select 1 from customer_order
+          where design_id = old.design_id and is_reorder and status = 'pending')
+        """,
+    ),
+    db_rules.on_update(
+      "move_is_recorded",
+      "screen",
+      """
+        new.stage = old.stage or exists (
+          select 1 from stage_change
+          where screen_id = new.id and from_stage = old.stage and to_stage = new.stage
+            and moved_at = new.moved_at)
+        """,
+    ),
+    db_rules.on_update("history_is_final", "stage_change", "false"),
+    db_rules.on_delete("history_is_kept", "stage_change", "false"),
   ]
 }

@@ -1,0 +1,78 @@
+// These send plain SQL, as a faulty route or another program might.
+import sql
+import server/scenarios { move_clock }
+import server/test_db
+import ./shop {
+  admin, given_design, given_printed, given_screen, move, reorder, set_drying, skip_drying,
+  with_server,
+}
+
+with scenarios
+
+// Returns whether the database committed the statements. If it didn't, `rule` has to be why.
+fn commits(rule: Str, statements: [Sql]) -> Bool {
+  with db.Pool = db.new_pool(), db.Db = test_db.of_scene() {
+    db.transaction(tx => {
+      for statement in statements { tx.execute(db.unchecked(statement)) }
+    }) catch e {
+      expect e.cause is :rejected and "{e}".contains(rule)
+      return false
+    }
+  }
+
+  true
+}
+
+// Moves screen 1, and records that in its history.
+fn recorded_move(from: Str, to: Str, design_id: Int?) -> List<Sql> {
+  [
+    "update screen set stage = {to}, design_id = {design_id}, moved_at = now() where id = 1",
+    """
+      insert into stage_change (screen_id, from_stage, to_stage, moved_by, moved_at)
+      values (1, {from}, {to}, 1, now())
+      """,
+  ]
+}
+
+test "the database refuses to skip a stage" {
+  with_server(() => {
+    (_, design) = (given_screen("A1"), given_design("Fun Run"))
+    expect not commits("stages_in_order", recorded_move("clean", "exposed", design))
+    expect commits("stages_in_order", recorded_move("clean", "coated", none))
+  })
+}
+
+test "the database refuses to move a wet screen" {
+  with_server(() => {
+    design = given_design("Fun Run")
+    set_drying("coated", 1h)
+    _ = move(admin(), given_screen("A1"), "coated")
+    move_clock(59m)
+    expect not commits("dries_before_moving", recorded_move("coated", "exposed", design))
+    move_clock(1m)
+    expect commits("dries_before_moving", recorded_move("coated", "exposed", design))
+  })
+}
+
+test "the database refuses to reclaim a held screen, or to take its design away" {
+  with_server(() => {
+    skip_drying()
+    design = given_design("Fun Run")
+    _ = (given_printed("A1", design), reorder("Harriers", design), given_design("Chess Club"))
+    expect not commits("reorder_holds_screen", recorded_move("printed", "clean", none))
+    expect not commits("reorder_holds_screen", ["update screen set design_id = 2"])
+    _ = admin().post("/orders/1/fulfill", "")
+    expect commits("reorder_holds_screen", recorded_move("printed", "clean", none))
+  })
+}
+
+test "the database refuses a move that isn't recorded, and any change to the history" {
+  with_server(() => {
+    _ = given_screen("A1")
+    statements = recorded_move("clean", "coated", none)
+    expect not commits("move_is_recorded", statements[..1])
+    expect commits("move_is_recorded", statements)
+    expect not commits("history_is_final", ["update stage_change set moved_by = 1"])
+    expect not commits("history_is_kept", ["delete from stage_change"])
+  })
+}
