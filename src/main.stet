@@ -19,6 +19,9 @@ import ./orders
 import ./queue
 import ./screens
 
+// No route saves a move without the checks that `move_screen` makes.
+claim never uses moves.save_move except [moves.move_screen]
+
 fn add_routes(edit router: http.Router<Text>) {
   accounts.add_routes(edit router)
   designs.add_routes(edit router)

@@ -39,6 +39,30 @@ data Refused is Json {
 }
 
 fn move_screen(caller: SignedIn<Text>, edit tx: Tx, id: Int, move: Move) -> Outcome {
+  // What's saved is the move that was asked for, and only if the rules allow it for the screen and
+  // the reorders that were read under their locks.
+  claim before save_move(_, _, saved_screen, saved_move) {
+    saved_move == move
+      and (any lock_screen(_, _, locked_id) returned locked {
+        locked_id == id and locked == saved_screen
+      })
+      and any lock_holds(_, checked) returned found {
+        checked == saved_screen
+          and stages.refusal(
+            saved_screen.condition,
+            not found.is_empty(),
+            move.to,
+            saved_screen.now,
+          ) is none
+      }
+  }
+
+  // A refused move writes nothing, and any other is saved once.
+  claim never uses db.Db.write except [save_move]
+  claim if succeeds {
+    save_move.calls.size == if result is :moved(_) { 1 } else { 0 }
+  }
+
   check_design(edit tx, move)
   screen = lock_screen(edit tx, caller, id)
   held_by = lock_holds(edit tx, screen)
@@ -72,6 +96,12 @@ fn lock_screen(edit tx: Tx, caller: SignedIn<Text>, id: Int) -> Screen {
 }
 
 fn lock_holds(edit tx: Tx, screen: Screen) -> List<Hold> {
+  claim if succeeds and screen.condition.stage is :printed {
+    any holds.lock_and_list(_, design_id) returned found {
+      screen.design_id == design_id and result == found
+    }
+  }
+
   if screen.condition.stage != :printed { return [] }
   holds.lock_and_list(edit tx, screen.design_id else panic("a printed screen has a design"))
 }
@@ -95,6 +125,8 @@ fn save_move(edit tx: Tx, caller: SignedIn<Text>, screen: Screen, move: Move) {
 }
 
 fn explain(refusal: Refusal, screen: Screen, take held_by: List<Hold>) -> Refused {
+  claim if refusal is :still_drying(at) { result.ready_at == at }
+
   code: Literal = match refusal {
     :wrong_stage => "wrong_stage"
     :still_drying(_) => "still_drying"
