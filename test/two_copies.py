@@ -1,0 +1,123 @@
+#!/usr/bin/env python3
+"""Runs two copies of the built server on one database, races them, and fills a large queue."""
+import http.client
+import json
+import os
+import subprocess
+import threading
+import time
+from concurrent.futures import ThreadPoolExecutor
+
+TOKEN = "the-admin-token-for-this-script"
+PORTS = [int(os.environ["PORT"]), int(os.environ["PORT"]) + 1]
+RACES = 150
+SCREENS = 300
+REORDERS = 300
+
+
+def call(copy, method, path, body=None):
+    connection = http.client.HTTPConnection("127.0.0.1", PORTS[copy], timeout=60)
+    headers = {"Authorization": f"Bearer {TOKEN}", "Content-Type": "application/json"}
+    connection.request(method, path, body and json.dumps(body, ensure_ascii=False).encode(), headers)
+    response = connection.getresponse()
+    reply = response.status, json.loads(response.read())
+    connection.close()
+    return reply
+
+
+def ok(method, path, body=None, copy=0):
+    status, reply = call(copy, method, path, body)
+    assert status in (200, 201), (method, path, status, reply)
+    return reply
+
+
+def wait_until_up(copy):
+    for _ in range(600):
+        try:
+            return ok("GET", "/me", copy=copy)
+        except ConnectionError:
+            time.sleep(0.1)
+    raise AssertionError("the server didn't start")
+
+
+def printed_screen(label, design):
+    screen = ok("POST", "/screens", {"label": label})["id"]
+    for move in ({"to": "coated"}, {"to": "exposed", "design_id": design}, {"to": "printed"}):
+        ok("POST", f"/screens/{screen}/moves", move)
+    return screen
+
+
+def race(number):
+    """Two workers reclaim a screen as a manager enters a reorder for it."""
+    design = ok("POST", "/designs", {"name": f"race {number}"})["id"]
+    screen = printed_screen(f"race {number}", design)
+    start = threading.Barrier(3)
+
+    def reclaim(copy):
+        start.wait()
+        return call(copy, "POST", f"/screens/{screen}/moves", {"to": "clean"})
+
+    def reorder():
+        start.wait()
+        time.sleep(number % 5 / 1000)  # so that each side wins some
+        ok("POST", "/orders", {"customer": "Harriers", "design_id": design, "is_reorder": True}, copy=1)
+        return ok("GET", f"/screens/{screen}", copy=1)["stage"]
+
+    with ThreadPoolExecutor(3) as pool:
+        reclaims = [pool.submit(reclaim, copy) for copy in (0, 1)]
+        stage_once_entered = pool.submit(reorder).result()
+
+    answers = sorted(future.result()[1].get("code", "moved") for future in reclaims)
+    is_held = stage_once_entered == "printed"
+    assert answers == (["held", "held"] if is_held else ["moved", "wrong_stage"]), answers
+    assert ok("GET", f"/screens/{screen}")["stage"] == stage_once_entered
+    assert len(ok("GET", f"/screens/{screen}/history")["items"]) == (3 if is_held else 4)
+    return is_held
+
+
+def fill_and_read_queue(already_held):
+    """Every screen is held by every reorder, and each customer's name is as long as it can be."""
+    design = ok("POST", "/designs", {"name": "👕" * 200})["id"]
+    reorder = {"customer": "👕" * 200, "design_id": design, "is_reorder": True}
+    with ThreadPoolExecutor(8) as pool:
+        list(pool.map(lambda n: printed_screen(f"screen {n}", design), range(SCREENS)))
+        list(pool.map(lambda n: ok("POST", "/orders", reorder, copy=n % 2), range(REORDERS)))
+
+    entries, after = [], ""
+    while after is not None:
+        page = ok("GET", f"/reclaim-queue?after={after}")
+        entries += page["items"]
+        after = page.get("next")
+
+    assert len({entry["screen_id"] for entry in entries}) == len(entries) == already_held + SCREENS
+    for entry in entries:
+        assert entry["status"] == "held"
+        assert len(entry["held_by"]) == (REORDERS if entry["design_id"] == design else 1)
+
+
+def main():
+    servers = [
+        subprocess.Popen(
+            [os.environ["PROGRAM"]],
+            env={**os.environ, "PORT": str(port), "ADMIN_TOKEN": TOKEN},
+            stdout=open(f"{port}.log", "w"),
+            stderr=subprocess.STDOUT,
+        )
+        for port in PORTS
+    ]
+    try:
+        for copy in (0, 1):
+            wait_until_up(copy)
+        for stage in ("clean", "coated", "exposed", "printed"):
+            ok("PUT", f"/drying-times/{stage}", {"seconds": 0})
+
+        held = sum(race(number) for number in range(RACES))
+        print(f"The reorder came first in {held} of {RACES} races.")
+        fill_and_read_queue(held)
+    finally:
+        for server in servers:
+            server.terminate()
+            server.wait()
+
+
+main()
