@@ -1,9 +1,8 @@
 import tasks
-import server/db
 import server/scenarios { wait }
-import server/test_db
 import ./shop {
-  admin, given_design, given_printed, hire, move, order, reorder, skip_drying, with_server,
+  admin, given_design, given_printed, hire, move, order, reorder, skip_drying, stall_writes,
+  with_server,
 }
 
 with scenarios
@@ -50,16 +49,6 @@ test "a screen can be exposed and printed for a reorder, and is then held by it"
     _ = reorder("Harriers", design)
     expect move(admin(), given_printed("A1", design), "clean").text_at("code") == "held"
   })
-}
-
-// For two seconds, a request that adds a row to one of these tables stalls there, after its checks.
-fn stall_writes(lock: Sql) {
-  with db.Pool = db.new_pool(), db.Db = test_db.of_scene() {
-    db.transaction_no_retry(tx => {
-      _ = tx.execute_and_count(db.unchecked(lock))
-      wait(2s)
-    })
-  }
 }
 
 test "a reclaim waits for a reorder that's on its way in, and is refused" {

@@ -1,7 +1,9 @@
 import tasks
 import time
-import server/scenarios { move_clock }
-import ./shop { admin, expose, given_design, given_screen, hire, move, set_drying, with_server }
+import server/scenarios { move_clock, wait }
+import ./shop {
+  admin, expose, given_design, given_screen, hire, move, set_drying, stall_writes, with_server,
+}
 
 with scenarios
 
@@ -92,5 +94,28 @@ test "when two workers make the same move at once, only one does" {
       simulate(only: [], () => tasks.map_index(2, i => move(workers[i], screen, "coated").status()))
     expect statuses.sorted() == [200, 409]
     expect admin().get("/screens/{screen}/history").int_at("items.size") == 1
+  })
+}
+
+test "a longer drying time waits for a move that has passed its checks" {
+  with_server(() => {
+    (ann, screen, design) = (hire("ann"), given_screen("A1"), given_design("Fun Run"))
+    set_drying("coated", 0s)
+    _ = move(ann, screen, "coated")
+
+    (_, exposure, stage_once_set) = tasks.all(
+      () => stall_writes("lock table stage_change in share mode"),
+      () => {
+        wait(500ms)
+        expose(ann, screen, design)
+      },
+      () => {
+        wait(1s)
+        set_drying("coated", 1h)
+        admin().get("/screens/{screen}").text_at("stage")
+      },
+    )
+
+    expect exposure.status() == 200 and stage_once_set == "exposed"
   })
 }

@@ -1,8 +1,9 @@
 // Helpers for the scenes, which run the real server beside an empty database, on a simulated
 // network and clock.
 import json
+import sql
 import server/db { Schema }
-import server/scenarios { Reply, TestClient, as_user }
+import server/scenarios { Reply, TestClient, as_user, wait }
 import server/test_db
 import ./database
 import ./main
@@ -70,4 +71,14 @@ pub fn given_printed(label: Str, design: Int) -> Int {
   _ = expose(admin(), screen, design)
   expect move(admin(), screen, "printed").status() == 200
   screen
+}
+
+// For two seconds, a request that writes to the locked table stalls there, after its checks.
+pub fn stall_writes(lock: Sql) {
+  with db.Pool = db.new_pool(), db.Db = test_db.of_scene() {
+    db.transaction_no_retry(tx => {
+      _ = tx.execute_and_count(db.unchecked(lock))
+      wait(2s)
+    })
+  }
 }
