@@ -57,6 +57,18 @@ fn move_screen(caller: SignedIn<Text>, edit tx: Tx, id: Int, move: Move) -> Outc
       }
   }
 
+  // The reply is what the rules say: a move that they allow is made, and an early one is given
+  // their time.
+  claim if succeeds {
+    any lock_holds(_, checked) returned found {
+      match stages.refusal(checked.condition, not found.is_empty(), move.to, checked.now) {
+        none => result is :moved(_)
+        some(:still_drying(at)) => result is :refused(refused) and refused.ready_at == at
+        some(_) => result is :refused(_)
+      }
+    }
+  }
+
   // A refused move writes nothing, and any other is saved once.
   claim never uses db.Db.write except [save_move]
   claim if succeeds {
@@ -125,8 +137,6 @@ fn save_move(edit tx: Tx, caller: SignedIn<Text>, screen: Screen, move: Move) {
 }
 
 fn explain(refusal: Refusal, screen: Screen, take held_by: List<Hold>) -> Refused {
-  claim if refusal is :still_drying(at) { result.ready_at == at }
-
   code: Literal = match refusal {
     :wrong_stage => "wrong_stage"
     :still_drying(_) => "still_drying"
