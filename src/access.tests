@@ -1,10 +1,10 @@
 // These find each route by themselves, including any that's added later.
 import server/access_test { Customer }
 import server/request_search
-import server/scenarios
+import server/scenarios { anonymous }
 import server/test_db
 import ./shop {
-  admin, given_design, given_printed, given_screen, hire, move, order, reorder, skip_drying,
+  admin, expose, given_design, given_printed, given_screen, hire, move, order, reorder, skip_drying,
   with_server,
 }
 
@@ -25,6 +25,7 @@ fn set_up_crew(name: Str) -> Customer {
     refused: [
       (worker, "POST PUT PATCH DELETE /* except /screens/:id/moves"),
       (worker, "GET /accounts"),
+      (anonymous(), "/* except /healthz"),
     ],
     never_changes: [
       ([worker], "select customer_order::text from customer_order"),
@@ -44,4 +45,19 @@ test "no sequence of requests breaks one of the database's rules, or gets a 500"
 ) {
   set_time_limit(5m)
   request_search.run(with_server, seed, set_up_crew)
+}
+
+// A move only works once, so the tests above can't repeat one to see what it changes.
+test "a worker's moves leave the orders, drying times and accounts as they were" {
+  with_server(() => {
+    skip_drying()
+    (ann, screen, design) = (hire("ann"), given_screen("A1"), given_design("Fun Run"))
+    _ = order("Harriers", design)
+    paths = ["/orders", "/drying-times", "/accounts"]
+    before = paths.map(path => admin().get(path).body)
+
+    _ = (move(ann, screen, "coated"), expose(ann, screen, design), move(ann, screen, "printed"))
+    expect move(ann, screen, "clean").status() == 200
+    expect paths.map(path => admin().get(path).body) == before
+  })
 }

@@ -68,3 +68,17 @@ test "a reorder that's entered after the worker looked at the queue still holds 
     expect summary(ann.get("/reclaim-queue")).is_empty()
   })
 }
+
+test "a screen that's both drying and held is shown as held, and its refusal gives both reasons" {
+  with_server(() => {
+    skip_drying()
+    set_drying("printed", 10m)
+    design = given_design("Fun Run")
+    (screen, _) = (given_printed("A1", design), reorder("Harriers", design))
+
+    (queue, refused) = (admin().get("/reclaim-queue"), move(admin(), screen, "clean"))
+    expect summary(queue) == ["A1 held"] and refused.text_at("code") == "still_drying"
+    expect refused.text_at("ready_at") == queue.text_at("items.0.ready_at")
+    expect refused.text_at("held_by.0.customer") == "Harriers"
+  })
+}
