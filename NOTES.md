@@ -12,3 +12,17 @@
 4. A refused move leaves the screen and its history unchanged. A move that's made is in the history once, for good.
 5. The queue says that a screen can be washed exactly when reclaiming it would be allowed, and names every order that holds one.
 6. Nobody sees or changes anything without a token, and only managers enter or close orders and set drying times.
+
+## Other rules
+- Managers can move screens too, and a hold or a drying time stops them as it does a worker.
+- Drying times start at 30 minutes for clean, an hour for coated, 30 minutes for exposed and none for printed. Each can be set from none up to 366 days.
+- A new screen is clean and dry, so it can be coated at once.
+- A reorder holds every printed screen with its design. It doesn't stop a screen from being coated, exposed or printed.
+- Printing a reorder from a held screen isn't a move. The screen stays printed, and is held until a manager closes the reorder.
+- A reorder is accepted even if its design's screens have already been reclaimed.
+- A closed order stays closed. To undo that, enter a reorder.
+- A screen that's both drying and held is `held` in the queue. Reclaiming it is refused as `still_drying`, with both `ready_at` and `held_by`.
+- Names and labels have 1 to 200 characters, and can't be blank. No two designs have the same name, and no two screens the same label, ignoring case and the spaces around them.
+- Nothing is renamed or deleted. When someone leaves, revoke their token, and their name stays in the history.
+- Tokens don't expire. Any manager can replace or revoke anyone's, except the admin's, which is the setting ADMIN_TOKEN.
+- Times are the database's, in UTC and whole milliseconds.

@@ -1,3 +1,75 @@
 # Screen Reclaim Queue
 
-An HTTP service on Postgres that tracks a print shop's mesh screens. SPEC.md says what it's for.
+An HTTP service on Postgres that tracks a print shop's mesh screens. It enforces drying times, and keeps a screen from being washed while a reorder needs it. A screen goes round four stages, and the last move is reclaiming it:
+
+    clean → coated → exposed → printed → clean
+
+NOTES.md has the rules, and the decisions that the spec left open.
+
+## Running it
+Postgres 14 or later has to be installed. This builds the server, and runs it at 127.0.0.1:8080 on a development database:
+
+    export ADMIN_TOKEN=$(openssl rand -hex 16)
+    stet build
+    sh kit/bin/with-database tmp/main &
+
+In production, build it with `stet release`, and set `ADMIN_TOKEN`, `DATABASE_URL`, and if you need them `HOST`, `PORT` and `HOSTS` (the names that it answers to). It creates its own tables, and several copies can share a database.
+
+`ADMIN_TOKEN` signs in the first manager, who gives everyone else a token. Once the server is up:
+
+    call() { curl -s -H "Authorization: Bearer $1" "127.0.0.1:8080$2" "${@:3}"; echo; }
+
+    call $ADMIN_TOKEN /accounts --json '{"name": "Ann", "role": "worker"}'
+    ANN=$(call $ADMIN_TOKEN /accounts/2/token -X POST | cut -d '"' -f 4)
+    call $ADMIN_TOKEN /designs --json '{"name": "Fun Run"}'
+    call $ADMIN_TOKEN /screens --json '{"label": "A1"}'
+
+    call $ANN /screens/1/moves --json '{"to": "coated"}'
+    call $ANN /screens/1/moves --json '{"to": "exposed", "design_id": 1}'   # 409, with ready_at
+
+    call $ADMIN_TOKEN /drying-times/coated -X PUT --json '{"seconds": 0}'
+    call $ADMIN_TOKEN /drying-times/exposed -X PUT --json '{"seconds": 0}'
+    call $ANN /screens/1/moves --json '{"to": "exposed", "design_id": 1}'
+    call $ANN /screens/1/moves --json '{"to": "printed"}'
+
+    call $ADMIN_TOKEN /orders --json '{"customer": "Harriers", "design_id": 1, "is_reorder": true}'
+    call $ANN /reclaim-queue                                                # A1 is held by Harriers
+    call $ANN /screens/1/moves --json '{"to": "clean"}'                     # 409, with held_by
+    call $ADMIN_TOKEN /orders/1/fulfill -X POST
+    call $ANN /screens/1/moves --json '{"to": "clean"}'
+
+## Routes
+All but `GET /healthz` need a bearer token.
+
+| Route | Who | Takes or gives |
+|-|-|-|
+| `GET /reclaim-queue` | anyone | Each printed screen, with its `status` (`washable`, `drying` or `held`, in that order), `ready_at` and `held_by` |
+| `POST /screens/:id/moves` | anyone | `to`, and a `design_id` if that's `exposed` |
+| `GET /screens`, `/screens/:id`, `/screens/:id/history` | anyone | The list takes `?stage=`. A screen's `ready_at` is null once it's dry |
+| `GET /orders`, `/orders/:id` | anyone | The list takes `?status=` (`pending`, `fulfilled` or `canceled`) and `?design_id=` |
+| `GET /designs`, `/drying-times`, `/me` | anyone | |
+| `POST /screens`, `POST /designs` | managers | A screen's `label`, or a design's `name` |
+| `POST /orders` | managers | `customer`, `design_id`, and optionally `is_reorder` |
+| `POST /orders/:id/fulfill`, `/orders/:id/cancel` | managers | Either ends a reorder's hold |
+| `PUT /drying-times/:stage` | managers | The `seconds` that a screen has to stay in that stage |
+| `GET /accounts`, `POST /accounts` | managers | `name`, and a `role` of `worker` or `manager` |
+| `POST /accounts/:id/token`, `DELETE /accounts/:id/token` | managers | A new token is shown once, and ends the last one |
+
+A refused move gets 409, with the screen's `stage` and `next_stage`, and a `code`: `wrong_stage`, `still_drying` with `ready_at`, or `held` with `held_by`.
+
+A list has up to 100 `items`, or `?limit=`. If it has a `next`, pass that as `?after=` for the rest. To retry a write safely, send the same `Idempotency-Key` header each time.
+
+## What's proved, and what isn't
+**Proved,** from the stage, times and reorders that were read from the database:
+- A move is allowed exactly when it's to the next stage, the screen has had its drying time, and it doesn't reclaim a screen with a pending reorder.
+- A move to the next stage that comes too early is refused with the first moment at which the screen is dry.
+- The route for moves saves one only after reading that screen and its design's reorders, and finding it allowed. A refused move writes nothing to the shop's tables.
+- The queue calls a screen washable exactly when reclaiming it would be allowed, and held exactly when it lists a reorder.
+
+**Checked by the database at each commit,** whichever route or program writes: a screen's stage changes only to the next one, after its drying time and with a row in its history; it doesn't lose a design that has a pending reorder; and no row of the history is updated or deleted.
+
+**Only tested:**
+- The SQL, including which reorders are found, what a move writes and the queue's order, and the JSON that's sent. Random sequences of actions are compared with a plain model of the shop.
+- The locks that make a reclaim and a reorder take turns. Each is stalled halfway while the other arrives, and two real copies of the server are raced.
+- Tokens and roles, on every route.
+- That a retried move is made once, through crashes and lost replies.
