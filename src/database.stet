@@ -132,5 +132,21 @@ pub Migrations is db.Schema {
     ),
     db_rules.on_update("history_is_final", "stage_change", "false"),
     db_rules.on_delete("history_is_kept", "stage_change", "false"),
+
+    // `dries_before_moving` compares two times that a writer supplies, so these keep both honest.
+    // A move is dated between the start of its transaction and the commit.
+    db_rules.on_update(
+      "move_is_dated_now",
+      "screen",
+      """
+        new.stage = old.stage
+          or new.moved_at between date_trunc('milliseconds', now()) and clock_timestamp()
+        """,
+    ),
+    db_rules.on_update(
+      "time_changes_by_moving",
+      "screen",
+      "new.stage <> old.stage or new.moved_at is not distinct from old.moved_at",
+    ),
   ]
 }

@@ -3,7 +3,7 @@ import sql
 import server/scenarios { move_clock }
 import server/test_db
 import ./shop {
-  admin, given_design, given_printed, given_screen, move, reorder, set_drying, skip_drying,
+  admin, expose, given_design, given_printed, given_screen, move, reorder, set_drying, skip_drying,
   with_server,
 }
 
@@ -23,13 +23,13 @@ fn commits(rule: Str, statements: [Sql]) -> Bool {
   true
 }
 
-// Moves screen 1, and records that in its history.
-fn recorded_move(from: Str, to: Str, design_id: Int?) -> List<Sql> {
+// Moves screen 1, and records that in its history. Both are dated `ahead` of the clock.
+fn recorded_move(from: Str, to: Str, design_id: Int?, ahead: Duration = 0s) -> List<Sql> {
   [
-    "update screen set stage = {to}, design_id = {design_id}, moved_at = now() where id = 1",
+    "update screen set stage = {to}, design_id = {design_id}, moved_at = now() + {ahead} where id = 1",
     """
       insert into stage_change (screen_id, from_stage, to_stage, moved_by, moved_at)
-      values (1, {from}, {to}, 1, now())
+      values (1, {from}, {to}, 1, now() + {ahead})
       """,
   ]
 }
@@ -51,6 +51,43 @@ test "the database refuses to move a wet screen" {
     expect not commits("dries_before_moving", recorded_move("coated", "exposed", design))
     move_clock(1m)
     expect commits("dries_before_moving", recorded_move("coated", "exposed", design))
+  })
+}
+
+test "a wet screen can't be moved by dating the move in the future" {
+  with_server(() => {
+    design = given_design("Fun Run")
+    set_drying("coated", 1h)
+    _ = move(admin(), given_screen("A1"), "coated")
+    expect not commits("move_is_dated_now", recorded_move("coated", "exposed", design, ahead: 2h))
+    move_clock(1h - 1s)
+    expect not commits("move_is_dated_now", recorded_move("coated", "exposed", design, ahead: 1s))
+  })
+}
+
+test "a screen can't be dried by dating its move in the past" {
+  with_server(() => {
+    _ = given_screen("A1")
+    for ago in [2h, 2ms] {
+      expect not commits("move_is_dated_now", recorded_move("clean", "coated", none, ahead: -ago))
+    }
+  })
+}
+
+test "a screen can't be dried by changing the time of its last move" {
+  with_server(() => {
+    skip_drying()
+    (screen, design) = (given_screen("A1"), given_design("Fun Run"))
+    set_drying("coated", 1h)
+    _ = move(admin(), screen, "coated")
+    expect not commits("time_changes_by_moving", ["update screen set moved_at = moved_at - {2h}"])
+    expect expose(admin(), screen, design).text_at("code") == "still_drying"
+
+    // A clean screen with no time would pass for a new one, which is dry.
+    skip_drying()
+    _ = (expose(admin(), screen, design), move(admin(), screen, "printed"))
+    expect move(admin(), screen, "clean").status() == 200
+    expect not commits("time_changes_by_moving", ["update screen set moved_at = null"])
   })
 }
 
