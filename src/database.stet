@@ -148,5 +148,38 @@ pub Migrations is db.Schema {
       "screen",
       "new.stage <> old.stage or new.moved_at is not distinct from old.moved_at",
     ),
+
+    // The history is exactly the moves that were made. Each move is its screen's last row, and each
+    // new row is what brings the history up to date with its screen.
+    db_rules.on_insert(
+      "screen_starts_clean",
+      "screen",
+      "new.stage = 'clean' and new.moved_at is null",
+    ),
+    db_rules.on_update(
+      "move_ends_history",
+      "screen",
+      """
+        new.stage = old.stage or (
+          select from_stage = old.stage and to_stage = new.stage and moved_at = new.moved_at
+            and design_id is not distinct from coalesce(new.design_id, old.design_id)
+          from stage_change where screen_id = new.id order by id desc limit 1)
+        """,
+    ),
+    db_rules.drop("move_is_recorded"),  // `move_ends_history` asks for more.
+    db_rules.on_insert(
+      "history_follows_screen",
+      "stage_change",
+      """
+        new.id = (select max(id) from stage_change where screen_id = new.screen_id)
+        and exists (
+          select 1 from screen
+          where id = new.screen_id and stage = new.to_stage and moved_at = new.moved_at)
+        and (
+          select to_stage = new.to_stage and moved_at = new.moved_at
+          from stage_change where screen_id = new.screen_id and id < new.id
+          order by id desc limit 1) is not true
+        """,
+    ),
   ]
 }

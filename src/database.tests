@@ -23,14 +23,23 @@ fn commits(rule: Str, statements: [Sql]) -> Bool {
   true
 }
 
-// Moves screen 1, and records that in its history. Both are dated `ahead` of the clock.
+// These are about screen 1, and are dated `ahead` of the clock.
+fn bare_move(to: Str, design_id: Int?, ahead: Duration = 0s) -> Sql {
+  "update screen set stage = {to}, design_id = {design_id}, moved_at = now() + {ahead} where id = 1"
+}
+
+fn history_row(from: Str, to: Str, design_id: Int?, ahead: Duration = 0s) -> Sql {
+  """
+    insert into stage_change (screen_id, from_stage, to_stage, design_id, moved_by, moved_at)
+    values (1, {from}, {to}, {design_id}, 1, now() + {ahead})
+    """
+}
+
+// `design_id` is the design that's exposed, printed or washed out.
 fn recorded_move(from: Str, to: Str, design_id: Int?, ahead: Duration = 0s) -> List<Sql> {
   [
-    "update screen set stage = {to}, design_id = {design_id}, moved_at = now() + {ahead} where id = 1",
-    """
-      insert into stage_change (screen_id, from_stage, to_stage, moved_by, moved_at)
-      values (1, {from}, {to}, 1, now() + {ahead})
-      """,
+    bare_move(to, if to == "clean" { none } else { design_id }, ahead),
+    history_row(from, to, design_id, ahead),
   ]
 }
 
@@ -96,10 +105,10 @@ test "the database refuses to reclaim a held screen, or to take its design away"
     skip_drying()
     design = given_design("Fun Run")
     _ = (given_printed("A1", design), reorder("Harriers", design), given_design("Chess Club"))
-    expect not commits("reorder_holds_screen", recorded_move("printed", "clean", none))
+    expect not commits("reorder_holds_screen", recorded_move("printed", "clean", design))
     expect not commits("reorder_holds_screen", ["update screen set design_id = 2"])
     _ = admin().post("/orders/1/fulfill", "")
-    expect commits("reorder_holds_screen", recorded_move("printed", "clean", none))
+    expect commits("reorder_holds_screen", recorded_move("printed", "clean", design))
   })
 }
 
@@ -107,9 +116,67 @@ test "the database refuses a move that isn't recorded, and any change to the his
   with_server(() => {
     _ = given_screen("A1")
     statements = recorded_move("clean", "coated", none)
-    expect not commits("move_is_recorded", statements[..1])
-    expect commits("move_is_recorded", statements)
+    expect not commits("move_ends_history", statements[..1])
+    expect commits("move_ends_history", statements)
     expect not commits("history_is_final", ["update stage_change set moved_by = 1"])
     expect not commits("history_is_kept", ["delete from stage_change"])
+  })
+}
+
+test "the database refuses a history row for a move that never happened" {
+  with_server(() => {
+    _ = given_screen("A1")
+    expect not commits("history_follows_screen", [history_row("clean", "coated", none)])
+
+    // A second copy of a real move agrees with the screen, but it didn't happen twice.
+    _ = move(admin(), 1, "coated")
+    again: Sql = """
+      insert into stage_change (screen_id, from_stage, to_stage, design_id, moved_by, moved_at)
+      select screen_id, from_stage, to_stage, design_id, moved_by, moved_at from stage_change
+      """
+    expect not commits("history_follows_screen", [again])
+  })
+}
+
+test "a real move can't bring other rows into the history" {
+  with_server(() => {
+    (_, design) = (given_screen("A1"), given_design("Fun Run"))
+    real = recorded_move("clean", "coated", none)
+    expect not commits("history_follows_screen", real + [history_row("clean", "coated", none)])
+
+    whole_round: List<Sql> = [
+      history_row("coated", "exposed", design),
+      history_row("exposed", "printed", design),
+      history_row("printed", "clean", design),
+      history_row("clean", "coated", none),
+    ]
+    expect not commits("history_follows_screen", real + whole_round)
+  })
+}
+
+test "the history has to name the design that was washed out" {
+  with_server(() => {
+    skip_drying()
+    (run, chess) = (given_design("Fun Run"), given_design("Chess Club"))
+    _ = given_printed("A1", run)
+    expect not commits("move_ends_history", recorded_move("printed", "clean", chess))
+    expect not commits("move_ends_history", recorded_move("printed", "clean", none))
+    expect commits("move_ends_history", recorded_move("printed", "clean", run))
+  })
+}
+
+fn new_screen(stage: Str, design_id: Int?, moved_at: Moment?) -> Sql {
+  """
+    insert into screen (label, label_key, stage, design_id, moved_at)
+    values ('A1', 'a1', {stage}, {design_id}, {moved_at})
+    """
+}
+
+test "a new screen has to be clean, and never to have moved" {
+  with_server(() => {
+    design = given_design("Fun Run")
+    expect not commits("screen_starts_clean", [new_screen("printed", design, Clock.now())])
+    expect not commits("screen_starts_clean", [new_screen("clean", none, Clock.now())])
+    expect commits("screen_starts_clean", [new_screen("clean", none, none)])
   })
 }
