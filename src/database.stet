@@ -181,5 +181,26 @@ pub Migrations is db.Schema {
           order by id desc limit 1) is not true
         """,
     ),
+
+    // A repeat order starts a hold, and only closing that order ends it.
+    db_rules.on_insert(
+      "later_order_is_reorder",
+      "customer_order",
+      """
+        new.is_reorder or not exists (
+          select 1 from customer_order where design_id = new.design_id and id < new.id)
+        """,
+    ),
+    db_rules.on_update(
+      "order_keeps_its_terms",
+      "customer_order",
+      "new.id = old.id and new.design_id = old.design_id and new.is_reorder = old.is_reorder",
+    ),
+    db_rules.on_update(
+      "order_stays_closed",
+      "customer_order",
+      "old.status = 'pending' or new.status = old.status",
+    ),
+    db_rules.on_delete("order_is_kept", "customer_order", "false"),
   ]
 }

@@ -1,4 +1,5 @@
 // These send plain SQL, as a faulty route or another program might.
+import error
 import sql
 import server/scenarios { move_clock }
 import server/test_db
@@ -178,5 +179,74 @@ test "a new screen has to be clean, and never to have moved" {
     expect not commits("screen_starts_clean", [new_screen("printed", design, Clock.now())])
     expect not commits("screen_starts_clean", [new_screen("clean", none, Clock.now())])
     expect commits("screen_starts_clean", [new_screen("clean", none, none)])
+  })
+}
+
+test "a hold can't be ended except by closing its reorder" {
+  with_server(() => {
+    skip_drying()
+    design = given_design("Fun Run")
+    screen = given_printed("A1", design)
+    _ = (reorder("Harriers", design), given_design("Chess Club"))
+
+    expect not commits("order_keeps_its_terms", ["update customer_order set is_reorder = false"])
+    expect not commits("order_keeps_its_terms", ["update customer_order set design_id = 2"])
+    expect not commits("order_keeps_its_terms", ["update customer_order set id = 2"])
+    expect not commits("order_is_kept", ["delete from customer_order"])
+    expect move(admin(), screen, "clean").text_at("code") == "held"
+
+    expect commits("order_keeps_its_terms", ["update customer_order set status = 'canceled'"])
+    expect move(admin(), screen, "clean").status() == 200
+  })
+}
+
+test "a closed order stays closed, so a hold can't be lifted just for a reclaim" {
+  with_server(() => {
+    skip_drying()
+    design = given_design("Fun Run")
+    _ = (given_printed("A1", design), reorder("Harriers", design))
+    close: Sql = "update customer_order set status = 'fulfilled'"
+    reopen: Sql = "update customer_order set status = 'pending'"
+    reclaim = recorded_move("printed", "clean", design)
+
+    expect not commits("reorder_holds_screen", reclaim + [close, reopen])
+    expect commits("reorder_holds_screen", reclaim + [close])
+    expect not commits("order_stays_closed", [reopen])
+    expect not commits("order_stays_closed", ["update customer_order set status = 'canceled'"])
+  })
+}
+
+fn new_order(design_id: Int, is_reorder: Bool) -> Sql {
+  """
+    insert into customer_order (customer, design_id, is_reorder)
+    values ('Harriers', {design_id}, {is_reorder})
+    """
+}
+
+test "a design's later orders can't be entered as first ones, which would hold nothing" {
+  with_server(() => {
+    (run, chess) = (given_design("Fun Run"), given_design("Chess Club"))
+    expect not commits("later_order_is_reorder", [new_order(run, false), new_order(run, false)])
+    expect commits("later_order_is_reorder", [new_order(run, false), new_order(run, true)])
+    expect not commits("later_order_is_reorder", [new_order(run, false)])
+    expect commits("later_order_is_reorder", [new_order(chess, false)])
+  })
+}
+
+test "the orders and the history can't be truncated" {
+  with_server(() => {
+    _ = (reorder("Harriers", given_design("Fun Run")), move(admin(), given_screen("A1"), "coated"))
+    truncations: List<Sql> = ["truncate customer_order", "truncate stage_change"]
+    with db.Pool = db.new_pool(), db.Db = test_db.of_scene() {
+      for statement in truncations {
+        expect db.transaction(tx => tx.execute(db.unchecked(statement))) fails error.Error {
+          cause: :other,
+          ..,
+        }
+      }
+    }
+
+    expect admin().get("/orders").int_at("items.size") == 1
+    expect admin().get("/screens/1/history").int_at("items.size") == 1
   })
 }
