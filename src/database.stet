@@ -202,5 +202,14 @@ pub Migrations is db.Schema {
       "old.status = 'pending' or new.status = old.status",
     ),
     db_rules.on_delete("order_is_kept", "customer_order", "false"),
+
+    // A hold finds its screens by their design, and a history finds its screen by the id.
+    db_rules.on_update(
+      "screen_keeps_its_design",
+      "screen",
+      "old.design_id is null or new.design_id is null or new.design_id = old.design_id",
+    ),
+    db_rules.on_update("screen_keeps_its_id", "screen", "new.id = old.id"),
+    db_rules.on_delete("screen_is_kept", "screen", "false"),
   ]
 }

@@ -250,3 +250,35 @@ test "the orders and the history can't be truncated" {
     expect admin().get("/screens/1/history").int_at("items.size") == 1
   })
 }
+
+// If it could, a reorder that came later wouldn't find the screen that has its stencil.
+test "a screen keeps its design from exposure until it's reclaimed" {
+  with_server(() => {
+    skip_drying()
+    (screen, run, chess) = (given_screen("A1"), given_design("Fun Run"), given_design("Chess Club"))
+    _ = (move(admin(), screen, "coated"), expose(admin(), screen, run))
+    expect not commits("screen_keeps_its_design", recorded_move("exposed", "printed", chess))
+    expect commits("screen_keeps_its_design", recorded_move("exposed", "printed", run))
+    expect not commits("screen_keeps_its_design", ["update screen set design_id = {chess}"])
+  })
+}
+
+test "a held screen can't be swapped for a clean one with its id" {
+  with_server(() => {
+    skip_drying()
+    design = given_design("Fun Run")
+    _ = (given_printed("A1", design), reorder("Harriers", design))
+
+    // The history's foreign key allows these, since the id is back when the statement ends.
+    deleted: Sql = """
+      with gone as (delete from screen returning label, label_key)
+      insert into screen (id, label, label_key) select 1, label, label_key from gone
+      """
+    renumbered: Sql = """
+      with gone as (update screen set id = 2, label_key = 'old' returning label)
+      insert into screen (id, label, label_key) select 1, label, 'a1' from gone
+      """
+    expect not commits("screen_is_kept", [deleted])
+    expect not commits("screen_keeps_its_id", [renumbered])
+  })
+}
