@@ -1,24 +1,31 @@
 // These send plain SQL, as a faulty route or another program might.
 import error
 import sql
-import server/scenarios { move_clock }
+import tasks
+import server/scenarios { move_clock, wait }
 import server/test_db
 import ./shop {
   admin, expose, given_design, given_printed, given_screen, move, reorder, set_drying, skip_drying,
-  with_server,
+  stall_writes, with_server, with_upgraded_server,
 }
 
 with scenarios
 
+fn transact(statements: [Sql]) {
+  db.transaction(tx => {
+    for statement in statements { tx.execute(db.unchecked(statement)) }
+  })
+}
+
+fn send(statements: [Sql]) {
+  with db.Pool = db.new_pool(), db.Db = test_db.of_scene() { transact(statements) }
+}
+
 // Returns whether the database committed the statements. If it didn't, `rule` has to be why.
 fn commits(rule: Str, statements: [Sql]) -> Bool {
-  with db.Pool = db.new_pool(), db.Db = test_db.of_scene() {
-    db.transaction(tx => {
-      for statement in statements { tx.execute(db.unchecked(statement)) }
-    }) catch e {
-      expect e.cause is :rejected and "{e}".contains(rule)
-      return false
-    }
+  send(statements) catch e {
+    expect e.cause is :rejected and "{e}".contains(rule)
+    return false
   }
 
   true
@@ -236,16 +243,8 @@ test "a design's later orders can't be entered as first ones, which would hold n
 test "the orders and the history can't be truncated" {
   with_server(() => {
     _ = (reorder("Harriers", given_design("Fun Run")), move(admin(), given_screen("A1"), "coated"))
-    truncations: List<Sql> = ["truncate customer_order", "truncate stage_change"]
-    with db.Pool = db.new_pool(), db.Db = test_db.of_scene() {
-      for statement in truncations {
-        expect db.transaction(tx => tx.execute(db.unchecked(statement))) fails error.Error {
-          cause: :other,
-          ..,
-        }
-      }
-    }
-
+    expect send(["truncate customer_order"]) fails error.Error { cause: :other, .. }
+    expect send(["truncate stage_change"]) fails error.Error { cause: :other, .. }
     expect admin().get("/orders").int_at("items.size") == 1
     expect admin().get("/screens/1/history").int_at("items.size") == 1
   })
@@ -280,5 +279,106 @@ test "a held screen can't be swapped for a clean one with its id" {
       """
     expect not commits("screen_is_kept", [deleted])
     expect not commits("screen_keeps_its_id", [renumbered])
+  })
+}
+
+// The other program doesn't take the design's lock, so only the rule at the commit can stop this.
+test "another program's reorder stops a reclaim that has already passed its checks" {
+  with_server(() => {
+    skip_drying()
+    design = given_design("Fun Run")
+    screen = given_printed("A1", design)
+
+    (_, reclaim, is_entered) = tasks.all(
+      () => stall_writes("lock table stage_change in share mode"),
+      () => {
+        wait(500ms)
+        move(admin(), screen, "clean")
+      },
+      () => {
+        wait(1s)
+        commits("reorder_holds_screen", [new_order(design, true)])
+      },
+    )
+
+    expect is_entered and reclaim.status() == 500
+    expect admin().get("/screens/{screen}/history").int_at("items.size") == 3
+    expect move(admin(), screen, "clean").text_at("code") == "held"
+  })
+}
+
+const stage_names: [Str; 4] = ["clean", "coated", "exposed", "printed"]
+
+// Returns whether a rule or a constraint refused the statements, whichever it was.
+fn is_refused(statements: [Sql]) -> Bool {
+  transact(statements) catch e { return e.cause is :rejected | :constraint(_) }
+  false
+}
+
+// Tries each write that's near the real move from `from` to `next`.
+fn refuse_near_misses(from: Str, next: Str, design_id: Int?) {
+  [real_move, real_row] =
+    recorded_move(from, next, design_id) else panic("a move is two statements")
+  designs: List<Int?> = [none, 1, 2]
+  for to in stage_names {
+    for design in designs {
+      for ahead in [-2h, 0s, 2h] {
+        is_real = to == next and ahead == 0s
+        expect is_refused([bare_move(to, design, ahead)])
+        if not is_real { expect is_refused(recorded_move(from, to, design, ahead)) }
+
+        for row_from in stage_names {
+          row = history_row(row_from, to, design, ahead)
+          expect is_refused([row])
+          expect is_refused([real_move, real_row, row])
+          if not (is_real and row_from == from and design == design_id) {
+            expect is_refused([real_move, row])
+          }
+        }
+      }
+    }
+  }
+}
+
+test "in each stage, the only move that commits is the next, once dry and recorded as it was" {
+  set_time_limit(120s)
+  with_server(() => {
+    _ = (given_screen("A1"), given_design("Fun Run"), given_design("Chess Club"))
+    for stage in stage_names { set_drying(stage, 1h) }
+    _ = move(admin(), 1, "coated")
+
+    for at in 1..=4 {
+      (from, next) = (stage_names[at % 4], stage_names[(at + 1) % 4])
+      design_id = if next == "coated" { none } else { some(1) }
+      expect not commits("dries_before_moving", recorded_move(from, next, design_id))
+      move_clock(4h)
+      with db.Pool = db.new_pool(), db.Db = test_db.of_scene() {
+        refuse_near_misses(from, next, design_id)
+      }
+
+      send(recorded_move(from, next, design_id))
+    }
+  })
+}
+
+// The first release had the migrations up to `history_is_kept`, and they let these rows in.
+test "screens with a false or a missing history don't stop an upgrade, and can still be moved" {
+  damage: List<Sql> = [
+    "insert into design (name, name_key) values ('Fun Run', 'fun run')",
+    "insert into screen (label, label_key) values ('A1', 'a1')",
+    """
+      insert into stage_change (screen_id, from_stage, to_stage, moved_by, moved_at)
+      values (1, 'clean', 'coated', 1, now())
+      """,
+    """
+      insert into screen (label, label_key, stage, design_id, moved_at)
+      values ('A2', 'a2', 'printed', 1, now())
+      """,
+  ]
+
+  with_upgraded_server(15, damage, () => {
+    expect move(admin(), 1, "coated").status() == 200
+    expect move(admin(), 2, "clean").status() == 200
+    expect not commits("history_follows_screen", [history_row("coated", "exposed", 1)])
   })
 }

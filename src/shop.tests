@@ -14,6 +14,17 @@ pub fn with_server(scene: fn()) {
   test_db.run(main.main, database.Migrations.steps, settings: ["ADMIN_TOKEN={admin_token}"], scene)
 }
 
+// The database has had only its first migrations when it's given `rows`. The server runs the rest.
+pub fn with_upgraded_server(migrations: Size, rows: [Sql], scene: fn()) {
+  test_db.run(
+    main.main,
+    database.Migrations.steps[..migrations],
+    settings: ["ADMIN_TOKEN={admin_token}"],
+    inserts: rows,
+    scene,
+  )
+}
+
 pub fn with_token(name: Str, token: Str) -> TestClient {
   as_user(name).with_header("authorization", "Bearer {token}")
 }
