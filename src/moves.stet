@@ -21,6 +21,12 @@ type Outcome = moved(ScreenView) | refused(Refused)
 
 Outcome is http.Reply {
   fn respond(take self) -> http.Response {
+    claim match old self {
+      :moved(screen) => result.status == 200 and result.bytes() == some(json.encode(screen).bytes)
+      :refused(refused) =>
+        result.status == 409 and result.bytes() == some(json.encode(refused).bytes)
+    }
+
     match self {
       :moved(screen) => http.json(200, json.encode(screen))
       :refused(refused) => http.json(409, json.encode(refused))
@@ -36,6 +42,29 @@ data Refused is Json {
   next_stage: Stage,
   ready_at: Moment?,
   held_by: List<Hold>?,
+}
+
+// A move that the rules allow is made. Any other is told their reason, the screen's stage and its
+// next, and every reorder that holds it. Only an early one is given a time.
+spec fn is_right_reply(reply: Outcome, screen: Screen, holders: [Hold], to: Stage) -> Bool {
+  refusal = stages.refusal(screen.condition, not holders.is_empty(), to, screen.now)
+    else return reply is :moved(_)
+  :refused(refused) = reply else return false
+  gives_reason = match refusal {
+    :wrong_stage => refused.code == "wrong_stage" and refused.ready_at is none
+    :still_drying(at) => refused.code == "still_drying" and refused.ready_at == at
+    :held => refused.code == "held" and refused.ready_at is none
+  }
+
+  names_holders = match refused.held_by {
+    some(named) => named == holders and not holders.is_empty()
+    none => holders.is_empty()
+  }
+
+  gives_reason
+    and names_holders
+    and refused.stage == screen.condition.stage
+    and refused.next_stage == screen.condition.stage.next()
 }
 
 fn move_screen(caller: SignedIn<Text>, edit tx: Tx, id: Int, move: Move) -> Outcome {
@@ -57,15 +86,11 @@ fn move_screen(caller: SignedIn<Text>, edit tx: Tx, id: Int, move: Move) -> Outc
       }
   }
 
-  // The reply is what the rules say: a move that they allow is made, and an early one is given
-  // their time.
+  // The reply is what the rules say of the screen that was asked for, and of its reorders.
   claim if succeeds {
     any lock_holds(_, checked) returned found {
-      match stages.refusal(checked.condition, not found.is_empty(), move.to, checked.now) {
-        none => result is :moved(_)
-        some(:still_drying(at)) => result is :refused(refused) and refused.ready_at == at
-        some(_) => result is :refused(_)
-      }
+      (any lock_screen(_, _, locked_id) returned locked { locked_id == id and locked == checked })
+        and is_right_reply(result, checked, found, move.to)
     }
   }
 
@@ -113,6 +138,8 @@ fn lock_holds(edit tx: Tx, screen: Screen) -> List<Hold> {
       screen.design_id == design_id and result == found
     }
   }
+
+  claim if succeeds and screen.condition.stage is not :printed { result.is_empty() }
 
   if screen.condition.stage != :printed { return [] }
   holds.lock_and_list(edit tx, screen.design_id else panic("a printed screen has a design"))

@@ -41,6 +41,10 @@ spec fn is_one_step(from: Stage, to: Stage) -> Bool {
     or (from is :printed and to is :clean)
 }
 
+claim every from: Stage {
+  every to: Stage { (to == from.next()) == is_one_step(from, to) }
+}
+
 spec fn is_dry(screen: Condition, now: Moment) -> Bool {
   since = screen.moved_at else return true
   now.micros() - since.micros() >= screen.drying_seconds * 1_000_000
@@ -63,6 +67,11 @@ pub fn refusal(screen: Condition, has_reorder: Bool, to: Stage, now: Moment) -> 
       if other.micros() < 1 << 59 { is_dry(screen, other) == (other >= ready_at) }
     }
   }
+
+  // Each other refusal has one cause.
+  claim (result is some(:wrong_stage)) == not is_one_step(screen.stage, to)
+  claim (result is some(:held))
+    == (screen.stage is :printed and to is :clean and is_dry(screen, now) and has_reorder)
 
   // The harms: a customer's stencil is washed out, or a reorder can't be printed because it holds
   // up its own screen.
