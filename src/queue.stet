@@ -59,6 +59,16 @@ fn Printed.entry(self) -> Entry {
       == (stages.refusal(@condition, not result.held_by.is_empty(), :clean, @now) is none)
   }
 
+  // Its time is the one that reclaiming it would be given, so `drying` always comes with one.
+  claim if @condition.stage is :printed {
+    match stages.refusal(@condition, not result.held_by.is_empty(), :clean, @now) {
+      some(:still_drying(at)) => result.ready_at == at
+      else => result.ready_at is none
+    }
+  }
+
+  claim result.screen_id == @id and result.label == @label
+
   Entry {
     screen_id: @id,
     label: @label,
@@ -73,6 +83,13 @@ fn Printed.entry(self) -> Entry {
 // All printed screens have the same drying time, so this order puts the washable ones first, then
 // those that are drying, and the held ones last.
 fn show_queue(_: SignedIn<Text>, paging: Paging) -> Page<Entry> {
+  // The page has an entry for each row that the query found, in its order.
+  claim if succeeds {
+    any db.page<Printed>(_, _, _) returned found {
+      result.items == found.items.map(screen => screen.entry()) and result.next == found.next
+    }
+  }
+
   page = db.page<Printed>(printed_screens(), "is_held, moved_at, id", paging.page())
   Page { items: page.items.map(screen => screen.entry()), next: page.next }
 }

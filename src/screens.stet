@@ -50,6 +50,12 @@ pub data ScreenView {
 pub ScreenView is Json { writes_null = true }
 
 pub fn Screen.view(self) -> ScreenView {
+  // Its time is the one that its next move would be given.
+  claim match stages.refusal(@condition, false, @condition.stage.next(), @now) {
+    some(:still_drying(at)) => result.ready_at == at
+    else => result.ready_at is none
+  }
+
   ScreenView {
     id: @id,
     label: @label,
