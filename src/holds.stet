@@ -15,6 +15,11 @@ pub fn pending_reorders() -> sql.Rows<Orders> {
 // Returns what holds the design's screens, oldest first. Entering an order takes the same lock, so
 // this sees any that was on its way in, and no other can be entered until the commit.
 pub fn lock_and_list(edit tx: Tx, design_id: Int) -> List<Hold> {
+  claim before db.Tx.all(_, _) { access.lock_design(_, design_id) returned some(_) }
+  claim if succeeds {
+    any db.Tx.all<Hold>(_, _) returned found { result == found }
+  }
+
   _ = row.required(access.lock_design(edit tx, design_id))
   tx.all<Hold>("""
     select id as order_id, customer from {pending_reorders()} where design_id = {design_id}

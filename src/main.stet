@@ -23,6 +23,15 @@ import ./screens
 claim never uses moves.save_move except [moves.move_screen]
 
 fn add_routes(edit router: http.Router<Text>) {
+  // Every route but the health check needs a token, and a move is the only change that a worker
+  // may ask for. This covers routes that are added later.
+  claim before http.Router.adds(_, route, _) {
+    route.entry is :staff
+      or (route.entry is :credential
+        and (not route.writes or route.text == "POST /screens/:id/moves"))
+      or (route.text == "GET /healthz" and not route.writes)
+  }
+
   accounts.add_routes(edit router)
   designs.add_routes(edit router)
   drying.add_routes(edit router)

@@ -125,6 +125,11 @@ fn check_design(edit tx: Tx, move: Move) {
 
 // Keeps the screen and its drying time from changing until the commit, and returns them.
 fn lock_screen(edit tx: Tx, caller: SignedIn<Text>, id: Int) -> Screen {
+  claim before screens.find(_, _) { access.lock_drying_time returned _ }
+  claim if succeeds {
+    any screens.find(_, found_id) returned found { found_id == id and result == found }
+  }
+
   stage = error.found(
     tx.one<Stage>("select stage from {access.screens_to_move(caller)} where id = {id} for update")
   )

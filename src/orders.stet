@@ -48,6 +48,10 @@ fn show_order(_: SignedIn<Text>, id: Int) -> Order {
 data NewOrder is Json { customer: Name, design_id: Int, is_reorder: Bool = false }
 
 fn enter_order(manager: Staff<Text>, edit tx: Tx, new: NewOrder) -> Created<Order> {
+  // An order is only saved under its design's lock, which a reclaim takes too.
+  claim before db.Tx.execute_one(_, _) { access.lock_design(_, new.design_id) returned some(_) }
+  claim never uses db.Db.write except [db.Tx.execute_one]
+
   design_id = error.check_field(
     "design_id",
     access.lock_design(edit tx, new.design_id),
