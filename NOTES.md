@@ -21,6 +21,8 @@
 - Printing a reorder from a held screen isn't a move. The screen stays printed, and is held until a manager closes the reorder.
 - A reorder is accepted even if its design's screens have already been reclaimed.
 - A closed order stays closed. To undo that, enter a reorder.
+- Within each status, the queue lists the screen that was printed first at the top, and breaks a tie by id.
+- Any refused move of a held screen has `held_by`, whatever its `code`.
 - A screen that's both drying and held is `held` in the queue. Reclaiming it is refused as `still_drying`, with both `ready_at` and `held_by`.
 - Names and labels have 1 to 200 characters, and can't be blank. No two designs have the same name, and no two screens the same label, ignoring case and the spaces around them.
 - Nothing is renamed or deleted. When someone leaves, revoke their token, and their name stays in the history.

@@ -361,7 +361,7 @@ test "in each stage, the only move that commits is the next, once dry and record
   })
 }
 
-// The first release had the migrations up to `history_is_kept`, and they let these rows in.
+// The first release's rules let these rows in.
 test "screens with a false or a missing history don't stop an upgrade, and can still be moved" {
   damage: List<Sql> = [
     "insert into design (name, name_key) values ('Fun Run', 'fun run')",
@@ -376,7 +376,7 @@ test "screens with a false or a missing history don't stop an upgrade, and can s
       """,
   ]
 
-  with_upgraded_server(15, damage, () => {
+  with_upgraded_server(damage, () => {
     expect move(admin(), 1, "coated").status() == 200
     expect move(admin(), 2, "clean").status() == 200
     expect not commits("history_follows_screen", [history_row("coated", "exposed", 1)])

@@ -1,7 +1,8 @@
+import sql
 import server/scenarios { Reply, move_clock }
 import ./shop {
   admin, expose, given_design, given_printed, given_screen, hire, move, order, reorder, set_drying,
-  skip_drying, with_server,
+  skip_drying, with_server, with_upgraded_server,
 }
 
 with scenarios
@@ -49,6 +50,22 @@ test "washable screens come first, then drying ones and then held ones, across p
     expect summary(first) == ["A2 washable", "A3 drying"]
     expect first.text_at("items.1.ready_at") == move(admin(), drying, "clean").text_at("ready_at")
     expect summary(admin().get("/reclaim-queue?after={first.text_at("next")}")) == ["A1 held"]
+  })
+}
+
+test "screens that were printed at the same moment are each listed once, across pages" {
+  rows: List<Sql> = [
+    "insert into design (name, name_key) values ('Fun Run', 'fun run')",
+    """
+      insert into screen (id, label, label_key, stage, design_id, moved_at)
+      select n, 'A' || n, 'a' || n, 'printed', 1, now() from unnest(array[2, 3, 1]) n
+      """,
+  ]
+
+  with_upgraded_server(rows, () => {
+    first = admin().get("/reclaim-queue?limit=2")
+    expect summary(first) == ["A1 washable", "A2 washable"]
+    expect summary(admin().get("/reclaim-queue?after={first.text_at("next")}")) == ["A3 washable"]
   })
 }
 

@@ -14,11 +14,14 @@ pub fn with_server(scene: fn()) {
   test_db.run(main.main, database.Migrations.steps, settings: ["ADMIN_TOKEN={admin_token}"], scene)
 }
 
-// The database has had only its first migrations when it's given `rows`. The server runs the rest.
-pub fn with_upgraded_server(migrations: Size, rows: [Sql], scene: fn()) {
+const migrations_in_first_release = 15
+
+// The database is the first release's when it's given `rows`, so they needn't keep the later rules.
+// The server then runs the other migrations.
+pub fn with_upgraded_server(rows: [Sql], scene: fn()) {
   test_db.run(
     main.main,
-    database.Migrations.steps[..migrations],
+    database.Migrations.steps[..migrations_in_first_release],
     settings: ["ADMIN_TOKEN={admin_token}"],
     inserts: rows,
     scene,
