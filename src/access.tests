@@ -3,6 +3,7 @@ import server/access_test { Customer }
 import server/request_search
 import server/scenarios { anonymous }
 import server/test_db
+import server/two_worlds
 import ./shop {
   admin, expose, given_design, given_printed, given_screen, hire, move, order, reorder, skip_drying,
   with_server,
@@ -59,5 +60,29 @@ test "a worker's moves leave the orders, drying times and accounts as they were"
     _ = (move(ann, screen, "coated"), expose(ann, screen, design), move(ann, screen, "printed"))
     expect move(ann, screen, "clean").status() == 200
     expect paths.map(path => admin().get(path).body) == before
+  })
+}
+
+test "someone with no token, or a revoked one, can't tell anything about the shop" {
+  set_time_limit(120s)
+  two_worlds.run(with_server, worlds => {
+    (ann, gone) = (hire("ann"), hire("gone"))
+    expect admin().delete("/accounts/3/token").status() == 204
+    _ = worlds.secretly(owner: ann, outsiders: [anonymous(), gone], () => {
+      skip_drying()
+      design = given_design("Fun Run")
+      _ = given_printed("A1", design)
+      reorder("Harriers", design)
+    })
+  })
+}
+
+// Bo has a token in one world and none in the other, so any reply that's made from it differs.
+test "nothing that a worker or a manager is sent depends on someone else's token" {
+  set_time_limit(120s)
+  two_worlds.run(with_server, worlds => {
+    (bo, ann, meg) = (hire("bo"), hire("ann"), hire("meg", "manager"))
+    _ = (move(bo, given_screen("A1"), "coated"), given_design("Fun Run"))
+    _ = worlds.secretly(owner: bo, outsiders: [ann, meg], () => admin().delete("/accounts/2/token"))
   })
 }

@@ -1,5 +1,5 @@
-import server/scenarios { anonymous, count_writes_containing }
-import ./shop { admin, hire, with_server, with_token }
+import server/scenarios { anonymous, checkpoint, count_writes_containing }
+import ./shop { admin, admin_token, hire, with_server, with_token }
 
 with scenarios
 
@@ -37,6 +37,21 @@ test "a token isn't stored, and ends when it's replaced or revoked" {
     expect admin().delete("/accounts/2/token").status() == 204
     expect with_token("ann", token).get("/me").status() == 401
     expect admin().post("/accounts/99/token", "").status() == 404
+  })
+}
+
+// A request with an idempotency key would usually have its reply saved.
+test "no token is stored or logged, even if it's asked for with an idempotency key" {
+  with_server(() => {
+    since = checkpoint()
+    _ = hire("ann")
+    retrier = admin().with_header("idempotency-key", "k")
+    tokens = List.filled_by(2, _ => retrier.post("/accounts/2/token", "").text_at("token"))
+    expect tokens.map(token => with_token("ann", token).get("/me").status()) == [401, 200]
+
+    for token in [tokens[0][..], tokens[1][..], admin_token] {
+      expect count_writes_containing(token) == 0 and since.places_reached(token).is_empty()
+    }
   })
 }
 
