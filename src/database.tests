@@ -143,6 +143,12 @@ test "the database refuses a history row for a move that never happened" {
       select screen_id, from_stage, to_stage, design_id, moved_by, moved_at from stage_change
       """
     expect not commits("history_follows_screen", [again])
+
+    earlier: Sql = """
+      insert into stage_change (id, screen_id, from_stage, to_stage, moved_by, moved_at)
+      select 0, screen_id, from_stage, to_stage, moved_by, moved_at from stage_change
+      """
+    expect not commits("history_follows_screen", [earlier])
   })
 }
 
