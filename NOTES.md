@@ -6,10 +6,10 @@
 - **What happens to a spoiled screen?** Stages can't be skipped, so one that was badly coated, or exposed with the wrong design, has to be recorded through to printed before it can be reclaimed.
 
 ## Rules that must always hold
-1. A screen is never reclaimed while a reorder for its design is pending, even one that was entered after the worker looked at the queue.
-2. A screen never skips a stage, repeats one or goes back.
-3. A screen never moves before it has had its drying time, and whoever tries is told when it will be ready.
-4. A refused move leaves the screen and its history unchanged. A move that's made is in the history once, for good.
+1. A screen is never reclaimed while a reorder for its design is pending, even one that was entered after the worker looked at the queue. A hold ends only when its reorder is fulfilled or canceled.
+2. A screen starts clean, and never skips a stage, repeats one or goes back. It keeps its design until it's reclaimed.
+3. A screen never moves before it has had its drying time, and whoever tries is told when it will be ready. A move's time is when it was made, and can't be changed.
+4. A refused move leaves the screen and its history unchanged. A move that's made is in the history once, for good, and nothing else is.
 5. The queue says that a screen can be washed exactly when reclaiming it would be allowed, and names every order that holds one.
 6. Nobody sees or changes anything without a token, and only managers enter or close orders and set drying times.
 

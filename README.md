@@ -62,14 +62,28 @@ A list has up to 100 `items`, or `?limit=`. If it has a `next`, pass that as `?a
 ## What's proved, and what isn't
 **Proved,** from the stage, times and reorders that were read from the database:
 - A move is allowed exactly when it's to the next stage, the screen has had its drying time, and it doesn't reclaim a screen with a pending reorder.
-- A move to the next stage that comes too early is refused with the first moment at which the screen is dry.
+- A move to the next stage that comes too early is refused with the first moment at which the screen is dry. The queue and the screen itself show that same time.
 - The route for moves saves one only after reading that screen and its design's reorders, and finding it allowed. A refused move writes nothing to the shop's tables.
-- The queue calls a screen washable exactly when reclaiming it would be allowed, and held exactly when it lists a reorder.
+- A move that's allowed gets 200. One that's refused gets 409, and its JSON has the right `code`, `stage`, `next_stage` and `ready_at`. If the screen is printed, `held_by` has every reorder that was found, and no other.
+- The queue has each screen that its query found, in that order. It calls one washable exactly when reclaiming it would be allowed, held exactly when it lists a reorder, and otherwise drying.
+- A reclaim asks for its design's lock before it reads the reorders, and an order asks for it before it's saved.
+- Every route but `GET /healthz` needs a token, and every route that writes, apart from a move, needs a manager's.
 
-**Checked by the database at each commit,** whichever route or program writes: a screen's stage changes only to the next one, after its drying time and with a row in its history; it doesn't lose a design that has a pending reorder; and no row of the history is updated or deleted.
+The proofs stop at the SQL: they know which calls were made, but not what a statement finds, locks or writes. They say nothing of the reply to a request that fails, as with a 400, a 404 or a lost connection.
+
+**Checked by the database at each commit,** whichever route or program writes:
+- A screen starts clean, is never deleted and keeps its id. Its stage changes only to the next one, and only after its drying time.
+- A move is dated by the database's clock, between the start of its transaction and the commit. That time doesn't change until the next move.
+- A screen keeps its design from exposure until it's reclaimed, and isn't reclaimed while that design has a pending reorder.
+- Each move adds one row to the history, with its stages, design and time. No other row is added, and none is changed or deleted. So a transaction can move a screen just once.
+- An order with a higher id than another for its design is a reorder. An order is never deleted, keeps its design and whether it's a reorder, and stays closed once it's closed.
+
+The database doesn't know who is writing. So plain SQL can still close an order, set a drying time, change a name or a label, or record a move as anyone's, and the tables' owner can drop the rules. Rows that were stored before a rule was added aren't checked again, and a screen whose history lacks its last move can be given that row. If another program enters a reorder in the middle of a reclaim, the screen is kept, but the reclaim gets 500 and not 409.
 
 **Only tested:**
-- The SQL, including which reorders are found, what a move writes and the queue's order, and the JSON that's sent. Random sequences of actions are compared with a plain model of the shop.
+- The SQL, including which screens and reorders are found, what a move writes and the queue's order, and the JSON of everything but a refused move. Random sequences of actions are compared with a plain model of the shop: each move's reply, the screens, their histories, and the queue's order, statuses, times and holders.
+- That the database's rules refuse what's listed above, and accept a real move.
 - The locks that make a reclaim and a reorder take turns. Each is stalled halfway while the other arrives, and two real copies of the server are raced.
-- Tokens and roles, on every route.
+- Finding whose a token is, and their role, and that only managers list accounts. A token is checked as a request begins, so one that's under way when its token is revoked can finish.
+- That no token is stored or logged, that no reply depends on someone else's, and that a caller without one can't tell what the shop holds.
 - That a retried move is made once, through crashes and lost replies.
