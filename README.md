@@ -55,7 +55,7 @@ All but `GET /healthz` need a bearer token.
 | `GET /accounts`, `POST /accounts` | managers | `name`, and a `role` of `worker` or `manager` |
 | `POST /accounts/:id/token`, `DELETE /accounts/:id/token` | managers | A new token is shown once, and ends the last one |
 
-A refused move gets 409, with the screen's `stage` and `next_stage`, and a `code`: `wrong_stage`, `still_drying` with `ready_at`, or `held` with `held_by`.
+A refused move gets 409, with the screen's `stage` and `next_stage`, and a `code`: `wrong_stage`, `still_drying` with `ready_at`, or `held` with `held_by`. If the database's clock is set back in the middle of a move, that can get a 409 with only an `error`, and can be tried again.
 
 A list has up to 100 `items`, or `?limit=`. If it has a `next`, pass that as `?after=` for the rest. To retry a write safely, send the same `Idempotency-Key` header each time.
 
@@ -69,7 +69,7 @@ A list has up to 100 `items`, or `?limit=`. If it has a `next`, pass that as `?a
 - A reclaim asks for its design's lock before it reads the reorders, and an order asks for it before it's saved.
 - Every route but `GET /healthz` needs a token, and every route that writes, apart from a move, needs a manager's.
 
-The proofs stop at the SQL: they know which calls were made, but not what a statement finds, locks or writes. They say nothing of the reply to a request that fails, as with a 400, a 404 or a lost connection.
+The proofs stop at the SQL: they know which calls were made, but not what a statement finds, locks or writes. They say nothing of the reply to a request that fails, as with a 400, a 404, a lost connection or a commit that the database refuses.
 
 **Checked by the database at each commit,** whichever route or program writes:
 - A screen starts clean, is never deleted and keeps its id. Its stage changes only to the next one, and only after its drying time.

@@ -134,7 +134,8 @@ pub Migrations is db.Schema {
     db_rules.on_delete("history_is_kept", "stage_change", "false"),
 
     // `dries_before_moving` compares two times that a writer supplies, so these keep both honest.
-    // A move is dated between the start of its transaction and the commit.
+    // A move is dated between the start of its transaction and the commit. An honest one only
+    // misses that if the clock is set back meanwhile.
     db_rules.on_update(
       "move_is_dated_now",
       "screen",
@@ -142,6 +143,7 @@ pub Migrations is db.Schema {
         new.stage = old.stage
           or new.moved_at between date_trunc('milliseconds', now()) and clock_timestamp()
         """,
+      message: "The clock was set back during the move, so it wasn't made. Try again.",
     ),
     db_rules.on_update(
       "time_changes_by_moving",

@@ -71,14 +71,17 @@ test "the database refuses to move a wet screen" {
   })
 }
 
+// A refusal by `move_is_dated_now` has its message in place of its name.
+const misdated: Str = "The clock was set back"
+
 test "a wet screen can't be moved by dating the move in the future" {
   with_server(() => {
     design = given_design("Fun Run")
     set_drying("coated", 1h)
     _ = move(admin(), given_screen("A1"), "coated")
-    expect not commits("move_is_dated_now", recorded_move("coated", "exposed", design, ahead: 2h))
+    expect not commits(misdated, recorded_move("coated", "exposed", design, ahead: 2h))
     move_clock(1h - 1s)
-    expect not commits("move_is_dated_now", recorded_move("coated", "exposed", design, ahead: 1s))
+    expect not commits(misdated, recorded_move("coated", "exposed", design, ahead: 1s))
   })
 }
 
@@ -86,7 +89,7 @@ test "a screen can't be dried by dating its move in the past" {
   with_server(() => {
     _ = given_screen("A1")
     for ago in [2h, 2ms] {
-      expect not commits("move_is_dated_now", recorded_move("clean", "coated", none, ahead: -ago))
+      expect not commits(misdated, recorded_move("clean", "coated", none, ahead: -ago))
     }
   })
 }

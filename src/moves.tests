@@ -2,7 +2,8 @@ import tasks
 import time
 import server/scenarios { move_clock, wait }
 import ./shop {
-  admin, expose, given_design, given_screen, hire, move, set_drying, stall_writes, with_server,
+  admin, expose, given_design, given_printed, given_screen, hire, move, set_drying, skip_drying,
+  stall_writes, with_server,
 }
 
 with scenarios
@@ -117,5 +118,33 @@ test "a longer drying time waits for a move that has passed its checks" {
     )
 
     expect exposure.status() == 200 and stage_once_set == "exposed"
+  })
+}
+
+test "a move is refused if the clock is set back in the middle of it, and can be tried again" {
+  with_server(() => {
+    skip_drying()
+    ann = hire("ann").with_header("idempotency-key", "k")
+    screen = given_printed("A1", given_design("Fun Run"))
+    before = ann.get("/screens/{screen}").body
+
+    (_, refused, _) = tasks.all(
+      () => stall_writes("lock table customer_order"),  // A reclaim reads this after the time.
+      () => {
+        wait(500ms)
+        move(ann, screen, "clean")
+      },
+      () => {
+        wait(1s)
+        move_clock(-1h)
+      },
+    )
+
+    expect refused.status() == 409 and refused.text_at("error").ends_with("Try again.")
+
+    move_clock(1h)
+    expect ann.get("/screens/{screen}").body == before
+    expect move(ann, screen, "clean").status() == 200
+    expect ann.get("/screens/{screen}/history").int_at("items.size") == 4
   })
 }
