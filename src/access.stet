@@ -22,22 +22,31 @@ pub Role is Row
 // The first migration adds this account, which is a manager's.
 pub const admin_id = 1
 
+// Whose token a request came with, and its stored hash. The admin's has none.
+pub type Bearer { account_id: Int, token_hash: [u8; 32]? }
+
 data TokenOwner is Row { id: Int, role: Role }
 
 // The admin's token is a setting. Every other is stored, as its hash.
-pub fn sign_in(request: http.SignInRequest, admin_token: keys.Key) -> auth.SignIn<Text> {
+pub fn sign_in(request: http.SignInRequest, admin_token: keys.Key) -> auth.SignIn<Bearer> {
   proof = auth.verify_key("ADMIN_TOKEN", request.bearer(), admin_token) catch e {
     return auth.key_unavailable(e)
   }
 
   if proof is not none {
-    return auth.by_proof_lookup(proof, _ => :found("{admin_id}", Int(Role.manager)))
+    return auth.by_proof_lookup_with_id(
+      proof,
+      _ => :found(Bearer { account_id: admin_id, token_hash: none }, Int(Role.manager)),
+      bearer => "{bearer.account_id}",
+    )
   }
 
-  auth.by_hash(request.bearer(), hash => {
-    owner = Accounts.whole().find_by_token<TokenOwner>("token_hash", hash) else return :unknown
-    :found("{owner.id}", Int(owner.role))
-  })
+  auth.by_hash_with_id(request.bearer(), find_bearer, bearer => "{bearer.account_id}")
+}
+
+fn find_bearer(take hash: [u8; 32]) -> auth.LookupResult<Bearer> {
+  owner = Accounts.whole().find_by_token<TokenOwner>("token_hash", hash) else return :unknown
+  :found(Bearer { account_id: owner.id, token_hash: hash }, Int(owner.role))
 }
 
 // ## Tables
@@ -54,7 +63,7 @@ pub Accounts is row_ids.Table {
   fn column() -> row_ids.Column { Accounts.whole().ids_in("id") }
 }
 
-pub fn own_account(caller: SignedIn<Text>) -> sql.Rows<Accounts> {
+pub fn own_account(caller: SignedIn<Bearer>) -> sql.Rows<Accounts> {
   Accounts.readable(caller.owner())
 }
 
@@ -63,7 +72,7 @@ pub data AccountName is Row { id: Int, name: Text }
 // Everyone may see who moved a screen.
 pub fn account_names() -> sql.Rows<AccountName> { Accounts.whole().any_owner_read("true") }
 
-pub fn accounts_for_manager(manager: Staff<Text>) -> sql.Writable<Accounts, sql.Everyone> {
+pub fn accounts_for_manager(manager: Staff<Bearer>) -> sql.Writable<Accounts, sql.Everyone> {
   Accounts.whole().for_staff(manager)
 }
 
@@ -77,7 +86,9 @@ pub Designs is row_ids.Table {
 
 pub fn designs() -> sql.Rows<Designs> { Designs.rows().read_only() }
 
-pub fn designs_for_manager(_: Staff<Text>) -> sql.Writable<Designs, sql.Everyone> { Designs.rows() }
+pub fn designs_for_manager(_: Staff<Bearer>) -> sql.Writable<Designs, sql.Everyone> {
+  Designs.rows()
+}
 
 // Entering an order and reclaiming a screen take turns by this lock, which lasts until the commit.
 // Returns none if there's no such design.
@@ -94,7 +105,7 @@ DryingTimes is tables.Shared {
 
 pub fn drying_times() -> sql.Rows<DryingTimes> { DryingTimes.rows().read_only() }
 
-pub fn drying_times_for_manager(_: Staff<Text>) -> sql.Writable<DryingTimes, sql.Everyone> {
+pub fn drying_times_for_manager(_: Staff<Bearer>) -> sql.Writable<DryingTimes, sql.Everyone> {
   DryingTimes.rows()
 }
 
@@ -115,10 +126,14 @@ pub Screens is row_ids.Table {
 
 pub fn screens() -> sql.Rows<Screens> { Screens.rows().read_only() }
 
-pub fn screens_for_manager(_: Staff<Text>) -> sql.Writable<Screens, sql.Everyone> { Screens.rows() }
+pub fn screens_for_manager(_: Staff<Bearer>) -> sql.Writable<Screens, sql.Everyone> {
+  Screens.rows()
+}
 
 // package.stet lets only moves.stet call this.
-pub fn screens_to_move(_: SignedIn<Text>) -> sql.Writable<Screens, sql.Everyone> { Screens.rows() }
+pub fn screens_to_move(_: SignedIn<Bearer>) -> sql.Writable<Screens, sql.Everyone> {
+  Screens.rows()
+}
 
 pub type StageChanges {}
 
@@ -130,7 +145,7 @@ StageChanges is tables.OfMember {
 pub fn stage_changes() -> sql.Rows<StageChanges> { StageChanges.whole().shared().read_only() }
 
 // A change that's added to these is recorded as the caller's. Only moves.stet may call this.
-pub fn own_stage_changes(caller: SignedIn<Text>) -> sql.Writable<StageChanges> {
+pub fn own_stage_changes(caller: SignedIn<Bearer>) -> sql.Writable<StageChanges> {
   StageChanges.writable(caller.owner())
 }
 
@@ -148,4 +163,4 @@ pub Orders is row_ids.Table {
 
 pub fn orders() -> sql.Rows<Orders> { Orders.rows().read_only() }
 
-pub fn orders_for_manager(_: Staff<Text>) -> sql.Writable<Orders, sql.Everyone> { Orders.rows() }
+pub fn orders_for_manager(_: Staff<Bearer>) -> sql.Writable<Orders, sql.Everyone> { Orders.rows() }

@@ -8,10 +8,10 @@ import server/http { Created, SignedIn, Staff }
 import server/row
 import server/row_ids { Id }
 import server/verbs { Verbs }
-import ./access { Accounts, Role }
+import ./access { Accounts, Bearer, Role }
 import ./inputs { Name, Paging }
 
-pub fn add_routes(edit router: http.Router<Text>) {
+pub fn add_routes(edit router: http.Router<Bearer>) {
   router.read("GET /me", show_own_account)
   router.read("GET /accounts", list_accounts)
   router.change("POST /accounts", add_account)
@@ -23,17 +23,17 @@ pub fn add_routes(edit router: http.Router<Text>) {
 
 data Account is Json, Row { id: Id<Accounts>, name: Text, role: Role }
 
-fn show_own_account(caller: SignedIn<Text>) -> Account {
+fn show_own_account(caller: SignedIn<Bearer>) -> Account {
   row.required(db.one<Account>("select * from {access.own_account(caller)}"))
 }
 
-fn list_accounts(manager: Staff<Text>, paging: Paging) -> Page<Account> {
+fn list_accounts(manager: Staff<Bearer>, paging: Paging) -> Page<Account> {
   db.page<Account>(access.accounts_for_manager(manager), "id", paging.page())
 }
 
 data NewAccount is Json { name: Name, role: Role }
 
-fn add_account(manager: Staff<Text>, edit tx: Tx, new: NewAccount) -> Created<Account> {
+fn add_account(manager: Staff<Bearer>, edit tx: Tx, new: NewAccount) -> Created<Account> {
   Created(row.required(tx.execute_one<Account>("""
     insert into {access.accounts_for_manager(manager)} (name, role) values ({new.name}, {new.role})
     returning *
@@ -49,7 +49,7 @@ fn refuse_admin(id: Int) {
 }
 
 // The account's last token stops working.
-fn replace_token(manager: Staff<Text>, edit tx: Tx, id: Int) -> http.Response {
+fn replace_token(manager: Staff<Bearer>, edit tx: Tx, id: Int) -> http.Response {
   refuse_admin(id)
   token = auth.new_token()
   tx.must_change(
@@ -58,7 +58,7 @@ fn replace_token(manager: Staff<Text>, edit tx: Tx, id: Int) -> http.Response {
   http.json_with_token(201, "token", token)
 }
 
-fn revoke_token(manager: Staff<Text>, edit tx: Tx, id: Int) {
+fn revoke_token(manager: Staff<Bearer>, edit tx: Tx, id: Int) {
   refuse_admin(id)
   tx.must_change(
     "update {access.accounts_for_manager(manager)} set token_hash = null where id = {id}"

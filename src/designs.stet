@@ -7,24 +7,24 @@ import server/db { Page, Tx }
 import server/http { Created, SignedIn, Staff }
 import server/row_ids { Id }
 import server/verbs { Verbs }
-import ./access { Designs }
+import ./access { Bearer, Designs }
 import ./inputs { Name, Paging }
 
-pub fn add_routes(edit router: http.Router<Text>) {
+pub fn add_routes(edit router: http.Router<Bearer>) {
   router.read("GET /designs", list_designs)
   router.change("POST /designs", add_design)
 }
 
 data Design is Json, Row { id: Id<Designs>, name: Text }
 
-fn list_designs(_: SignedIn<Text>, paging: Paging) -> Page<Design> {
+fn list_designs(_: SignedIn<Bearer>, paging: Paging) -> Page<Design> {
   db.page<Design>(access.designs(), "id", paging.page())
 }
 
 data NewDesign is Json { name: Name }
 
 // If a design could be entered twice, a reorder for one copy wouldn't hold the other's screens.
-fn add_design(manager: Staff<Text>, edit tx: Tx, new: NewDesign) -> Created<Design> {
+fn add_design(manager: Staff<Bearer>, edit tx: Tx, new: NewDesign) -> Created<Design> {
   added = tx.execute_one<Design>("""
     insert into {access.designs_for_manager(manager)} (name, name_key)
     values ({new.name}, {unicode.name_key(new.name)})

@@ -4,10 +4,10 @@ import sql { Row }
 import server/db { Tx }
 import server/http { SignedIn, Staff }
 import server/verbs { Verbs }
-import ./access
+import ./access { Bearer }
 import ./stages { DryingSeconds, Stage }
 
-pub fn add_routes(edit router: http.Router<Text>) {
+pub fn add_routes(edit router: http.Router<Bearer>) {
   router.read("GET /drying-times", list_drying_times)
   router.change("PUT /drying-times/:stage", set_drying_time)
 }
@@ -15,14 +15,14 @@ pub fn add_routes(edit router: http.Router<Text>) {
 data DryingTime is Json, Row { stage: Stage, seconds: DryingSeconds }
 data DryingTimes is Json { items: List<DryingTime> }
 
-fn list_drying_times(_: SignedIn<Text>) -> DryingTimes {
+fn list_drying_times(_: SignedIn<Bearer>) -> DryingTimes {
   times = db.all<DryingTime>("select * from {access.drying_times()}")
   DryingTimes { items: times.sorted_by(time => Int(time.stage)) }
 }
 
 data NewTime is Json { seconds: DryingSeconds }
 
-fn set_drying_time(manager: Staff<Text>, edit tx: Tx, stage: Stage, new: NewTime) -> DryingTime {
+fn set_drying_time(manager: Staff<Bearer>, edit tx: Tx, stage: Stage, new: NewTime) -> DryingTime {
   times = access.drying_times_for_manager(manager)
   tx.must_change("update {times} set seconds = {new.seconds} where stage = {stage}")
   DryingTime { stage, seconds: new.seconds }

@@ -4,12 +4,12 @@ import sql { Row }
 import server/db { Page, Tx }
 import server/http { SignedIn }
 import server/verbs { Verbs }
-import ./access
+import ./access { Bearer }
 import ./inputs { Paging }
 import ./screens
 import ./stages { Stage }
 
-pub fn add_routes(edit router: http.Router<Text>) {
+pub fn add_routes(edit router: http.Router<Bearer>) {
   router.query("GET /screens/:id/history", list_changes)
 }
 
@@ -25,7 +25,7 @@ data StageChange is Row {
 
 StageChange is Json { writes_null = true }
 
-fn list_changes(_: SignedIn<Text>, edit tx: Tx, id: Int, paging: Paging) -> Page<StageChange> {
+fn list_changes(_: SignedIn<Bearer>, edit tx: Tx, id: Int, paging: Paging) -> Page<StageChange> {
   screen = screens.find(edit tx, id)
   changes: sql.Rows<StageChange> = """
     select stage_change.*, account.name as moved_by_name

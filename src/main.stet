@@ -8,7 +8,7 @@ import system
 import server/config
 import server/db { Db }
 import server/http
-import ./access { Role }
+import ./access { Bearer, Role }
 import ./accounts
 import ./database
 import ./designs
@@ -22,7 +22,7 @@ import ./screens
 // No route saves a move without the checks that `move_screen` makes.
 claim never uses moves.save_move except [moves.move_screen]
 
-fn add_routes(edit router: http.Router<Text>) {
+fn add_routes(edit router: http.Router<Bearer>) {
   // Every route but the health check needs a token, and a move is the only change that a worker
   // may ask for. This covers routes that are added later.
   claim before http.Router.adds(_, route, _) {

@@ -5,12 +5,12 @@ import json { Json }
 import server/db { Tx }
 import server/http { SignedIn }
 import server/verbs { Verbs }
-import ./access
+import ./access { Bearer }
 import ./holds { Hold }
 import ./screens { Screen, ScreenView }
 import ./stages { Refusal, Stage }
 
-pub fn add_routes(edit router: http.Router<Text>) {
+pub fn add_routes(edit router: http.Router<Bearer>) {
   router.change("POST /screens/:id/moves", move_screen)
 }
 
@@ -67,7 +67,7 @@ spec fn is_right_reply(reply: Outcome, screen: Screen, holders: [Hold], to: Stag
     and refused.next_stage == screen.condition.stage.next()
 }
 
-fn move_screen(caller: SignedIn<Text>, edit tx: Tx, id: Int, move: Move) -> Outcome {
+fn move_screen(caller: SignedIn<Bearer>, edit tx: Tx, id: Int, move: Move) -> Outcome {
   // What's saved is the move that was asked for, and only if the rules allow it for the screen and
   // the reorders that were read under their locks.
   claim before save_move(_, _, saved_screen, saved_move) {
@@ -124,7 +124,7 @@ fn check_design(edit tx: Tx, move: Move) {
 }
 
 // Keeps the screen and its drying time from changing until the commit, and returns them.
-fn lock_screen(edit tx: Tx, caller: SignedIn<Text>, id: Int) -> Screen {
+fn lock_screen(edit tx: Tx, caller: SignedIn<Bearer>, id: Int) -> Screen {
   claim before screens.find(_, _) { access.lock_drying_time returned _ }
   claim if succeeds {
     any screens.find(_, found_id) returned found { found_id == id and result == found }
@@ -150,7 +150,7 @@ fn lock_holds(edit tx: Tx, screen: Screen) -> List<Hold> {
   holds.lock_and_list(edit tx, screen.design_id else panic("a printed screen has a design"))
 }
 
-fn save_move(edit tx: Tx, caller: SignedIn<Text>, screen: Screen, move: Move) {
+fn save_move(edit tx: Tx, caller: SignedIn<Bearer>, screen: Screen, move: Move) {
   design_id = match move.to {
     :exposed => move.design_id
     :printed => screen.design_id

@@ -7,10 +7,10 @@ import server/http { Created, SignedIn, Staff }
 import server/row
 import server/row_ids { Id }
 import server/verbs { Verbs }
-import ./access { Orders }
+import ./access { Bearer, Orders }
 import ./inputs { Name, Paging }
 
-pub fn add_routes(edit router: http.Router<Text>) {
+pub fn add_routes(edit router: http.Router<Bearer>) {
   router.read("GET /orders", list_orders)
   router.read("GET /orders/:id", show_order)
   router.change("POST /orders", enter_order)
@@ -33,21 +33,21 @@ data Order is Json, Row {
 
 data Filter is http.Query { status: Status? = none, design_id: Int? = none }
 
-fn list_orders(_: SignedIn<Text>, filter: Filter, paging: Paging) -> Page<Order> {
+fn list_orders(_: SignedIn<Bearer>, filter: Filter, paging: Paging) -> Page<Order> {
   var wanted = access.orders()
   if filter.status is some(status) { wanted = wanted.where("status = {status}") }
   if filter.design_id is some(design_id) { wanted = wanted.where("design_id = {design_id}") }
   db.page<Order>(wanted, "id", paging.page())
 }
 
-fn show_order(_: SignedIn<Text>, id: Int) -> Order {
+fn show_order(_: SignedIn<Bearer>, id: Int) -> Order {
   error.found(db.find<Order>(access.orders(), id))
 }
 
 // `is_reorder` is only needed if the design's first order was never entered here.
 data NewOrder is Json { customer: Name, design_id: Int, is_reorder: Bool = false }
 
-fn enter_order(manager: Staff<Text>, edit tx: Tx, new: NewOrder) -> Created<Order> {
+fn enter_order(manager: Staff<Bearer>, edit tx: Tx, new: NewOrder) -> Created<Order> {
   // An order is only saved under its design's lock, which a reclaim takes too.
   claim before db.Tx.execute_one(_, _) { access.lock_design(_, new.design_id) returned some(_) }
   claim never uses db.Db.write except [db.Tx.execute_one]
@@ -68,15 +68,15 @@ fn enter_order(manager: Staff<Text>, edit tx: Tx, new: NewOrder) -> Created<Orde
     """)))
 }
 
-fn fulfill_order(manager: Staff<Text>, edit tx: Tx, id: Int) -> Order {
+fn fulfill_order(manager: Staff<Bearer>, edit tx: Tx, id: Int) -> Order {
   close_order(manager, edit tx, id, :fulfilled)
 }
 
-fn cancel_order(manager: Staff<Text>, edit tx: Tx, id: Int) -> Order {
+fn cancel_order(manager: Staff<Bearer>, edit tx: Tx, id: Int) -> Order {
   close_order(manager, edit tx, id, :canceled)
 }
 
-fn close_order(manager: Staff<Text>, edit tx: Tx, id: Int, status: Status) -> Order {
+fn close_order(manager: Staff<Bearer>, edit tx: Tx, id: Int, status: Status) -> Order {
   orders = access.orders_for_manager(manager)
   order = error.found(tx.find_for_update<Order>(orders, id))
   if order.status != :pending {

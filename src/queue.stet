@@ -4,12 +4,14 @@ import sql { Row }
 import server/db { Page }
 import server/http { SignedIn }
 import server/verbs { Verbs }
-import ./access
+import ./access { Bearer }
 import ./holds { Hold }
 import ./inputs { Paging }
 import ./stages { Condition, WashStatus }
 
-pub fn add_routes(edit router: http.Router<Text>) { router.read("GET /reclaim-queue", show_queue) }
+pub fn add_routes(edit router: http.Router<Bearer>) {
+  router.read("GET /reclaim-queue", show_queue)
+}
 
 data Printed is Row {
   id: Int,
@@ -82,7 +84,7 @@ fn Printed.entry(self) -> Entry {
 
 // All printed screens have the same drying time, so this order puts the washable ones first, then
 // those that are drying, and the held ones last.
-fn show_queue(_: SignedIn<Text>, paging: Paging) -> Page<Entry> {
+fn show_queue(_: SignedIn<Bearer>, paging: Paging) -> Page<Entry> {
   // The page has an entry for each row that the query found, in its order.
   claim if succeeds {
     any db.page<Printed>(_, _, _) returned found {

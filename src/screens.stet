@@ -7,11 +7,11 @@ import server/db { Page, Tx }
 import server/http { Created, SignedIn, Staff }
 import server/row_ids { Id }
 import server/verbs { Verbs }
-import ./access { Screens }
+import ./access { Bearer, Screens }
 import ./inputs { Name, Paging }
 import ./stages { Condition, Stage }
 
-pub fn add_routes(edit router: http.Router<Text>) {
+pub fn add_routes(edit router: http.Router<Bearer>) {
   router.read("GET /screens", list_screens)
   router.query("GET /screens/:id", show_screen)
   router.change("POST /screens", add_screen)
@@ -68,18 +68,18 @@ pub fn Screen.view(self) -> ScreenView {
 
 data Filter is http.Query { stage: Stage? = none }
 
-fn list_screens(_: SignedIn<Text>, filter: Filter, paging: Paging) -> Page<ScreenView> {
+fn list_screens(_: SignedIn<Bearer>, filter: Filter, paging: Paging) -> Page<ScreenView> {
   var wanted = rows()
   if filter.stage is some(stage) { wanted = wanted.where("stage = {stage}") }
   page = db.page<Screen>(wanted, "id", paging.page())
   Page { items: page.items.map(screen => screen.view()), next: page.next }
 }
 
-fn show_screen(_: SignedIn<Text>, edit tx: Tx, id: Int) -> ScreenView { find(edit tx, id).view() }
+fn show_screen(_: SignedIn<Bearer>, edit tx: Tx, id: Int) -> ScreenView { find(edit tx, id).view() }
 
 data NewScreen is Json { label: Name }
 
-fn add_screen(manager: Staff<Text>, edit tx: Tx, new: NewScreen) -> Created<ScreenView> {
+fn add_screen(manager: Staff<Bearer>, edit tx: Tx, new: NewScreen) -> Created<ScreenView> {
   id = tx.execute_one<Int>("""
     insert into {access.screens_for_manager(manager)} (label, label_key)
     values ({new.label}, {unicode.name_key(new.label)})
