@@ -1,6 +1,7 @@
 // Who is calling, and which rows they may reach. Everyone in the shop shares its records, so what
 // differs by role is who may write. A statement takes each table from one of these functions.
 
+import error
 import json { Json }
 import keys
 import sql { Row }
@@ -47,6 +48,16 @@ pub fn sign_in(request: http.SignInRequest, admin_token: keys.Key) -> auth.SignI
 fn find_bearer(take hash: [u8; 32]) -> auth.LookupResult<Bearer> {
   owner = Accounts.whole().find_by_token<TokenOwner>("token_hash", hash) else return :unknown
   :found(Bearer { account_id: owner.id, token_hash: hash }, Int(owner.role))
+}
+
+// Fails if the token has ended since the request began, and otherwise keeps it from ending until
+// the commit. The lock isn't a shared one, or a stream of writes could keep a revocation waiting.
+pub fn hold_token(edit tx: Tx, caller: SignedIn<Bearer>) {
+  hash = caller.id.token_hash else return
+  own = Accounts.writable(caller.owner())
+  if tx.one<Int>("select id from {own} where token_hash = {hash} for no key update") is none {
+    fail error.new(401, code: "token_ended")
+  }
 }
 
 // ## Tables

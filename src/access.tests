@@ -1,12 +1,13 @@
 // These find each route by themselves, including any that's added later.
+import tasks
 import server/access_test { Customer }
 import server/request_search
-import server/scenarios { anonymous }
+import server/scenarios { anonymous, wait }
 import server/test_db
 import server/two_worlds
 import ./shop {
   admin, expose, given_design, given_printed, given_screen, hire, move, order, reorder, skip_drying,
-  with_server,
+  stall_writes, with_server,
 }
 
 with scenarios
@@ -84,5 +85,82 @@ test "nothing that a worker or a manager is sent depends on someone else's token
     (bo, ann, meg) = (hire("bo"), hire("ann"), hire("meg", "manager"))
     _ = (move(bo, given_screen("A1"), "coated"), given_design("Fun Run"))
     _ = worlds.secretly(owner: bo, outsiders: [ann, meg], () => admin().delete("/accounts/2/token"))
+  })
+}
+
+const writes: [(Str, Str, Str); 10] = [
+  ("POST", "/accounts", `{"name":"spare","role":"manager"}`),
+  ("POST", "/accounts/2/token", `{}`),
+  ("DELETE", "/accounts/2/token", `{}`),
+  ("POST", "/designs", `{"name":"Chess Club"}`),
+  ("PUT", "/drying-times/coated", `{"seconds":1}`),
+  ("POST", "/screens", `{"label":"A2"}`),
+  ("POST", "/screens/1/moves", `{"to":"coated"}`),
+  ("POST", "/orders", `{"customer":"Striders","design_id":1}`),
+  ("POST", "/orders/1/fulfill", `{}`),
+  ("POST", "/orders/1/cancel", `{}`),
+]
+
+test "no write is saved once its token has been revoked or replaced, even if it began before" {
+  set_time_limit(120s)
+  (method, path, body) = writes[each(0..writes.size)]
+  ending = each("DELETE", "POST")
+  with_server(() => {
+    (ann, meg) = (hire("ann"), hire("meg", "manager"))
+    _ = (given_screen("A1"), reorder("Harriers", given_design("Fun Run")))
+    lists = ["/accounts", "/designs", "/drying-times", "/screens", "/orders"]
+    before = lists.map(list => admin().get(list).body)
+
+    (late, ended) = tasks.all(
+      () => meg.with_slow_body(1s).call(method, path, body),
+      () => {
+        wait(500ms)
+        admin().call(ending, "/accounts/3/token", "")
+      },
+    )
+
+    expect ended.status() == if ending == "DELETE" { 204 } else { 201 }
+    expect late.status() == 401
+    expect lists.map(list => admin().get(list).body) == before and ann.get("/me").status() == 200
+  })
+}
+
+test "a revocation waits for a write that has passed its checks, so nothing is saved after it" {
+  with_server(() => {
+    meg = hire("meg", "manager")
+    _ = reorder("Harriers", given_design("Fun Run"))
+
+    (_, closed, status_once_revoked) = tasks.all(
+      () => stall_writes("lock table customer_order in share mode"),
+      () => {
+        wait(500ms)
+        meg.post("/orders/1/cancel", "")
+      },
+      () => {
+        wait(1s)
+        expect admin().delete("/accounts/2/token").status() == 204
+        admin().get("/orders/1").text_at("status")
+      },
+    )
+
+    expect closed.status() == 200 and status_once_revoked == "canceled"
+  })
+}
+
+test "of two managers who revoke each other at once, one stays" {
+  with_server(() => {
+    managers = [hire("meg", "manager"), hire("max", "manager")]
+    (_, statuses) = tasks.all(
+      () => stall_writes("lock table account in share mode"),
+      () => {
+        wait(500ms)
+        tasks.map_index(2, i => managers[i].delete("/accounts/{3 - i}/token").status())
+      },
+    )
+
+    expect statuses.sorted() == [204, 401]
+    for i, manager in managers {
+      expect manager.get("/me").status() == if statuses[i] == 204 { 200 } else { 401 }
+    }
   })
 }

@@ -22,6 +22,9 @@ import ./screens
 // No route saves a move without the checks that `move_screen` makes.
 claim never uses moves.save_move except [moves.move_screen]
 
+// No request writes until it holds its token, so none can save anything after that's revoked.
+claim before db.Db.write() inside http.run_route { access.hold_token returned _ }
+
 fn add_routes(edit router: http.Router<Bearer>) {
   // Every route but the health check needs a token, and a move is the only change that a worker
   // may ask for. This covers routes that are added later.
