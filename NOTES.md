@@ -12,6 +12,7 @@
 4. A refused move leaves the screen and its history unchanged. A move that's made is in the history once, for good, and nothing else is.
 5. The queue says that a screen can be washed exactly when reclaiming it would be allowed, and names every order that holds one.
 6. Nobody sees or changes anything without a token, and only managers enter or close orders and set drying times.
+7. Once a token has been revoked or replaced, nothing more is saved with it, even by a request that had already begun.
 
 ## Other rules
 - Managers can move screens too, and a hold or a drying time stops them as it does a worker.

@@ -68,6 +68,7 @@ A list has up to 100 `items`, or `?limit=`. If it has a `next`, pass that as `?a
 - The queue has each screen that its query found, in that order. It calls one washable exactly when reclaiming it would be allowed, held exactly when it lists a reorder, and otherwise drying.
 - A reclaim asks for its design's lock before it reads the reorders, and an order asks for it before it's saved.
 - Every route but `GET /healthz` needs a token, and every route that writes, apart from a move, needs a manager's.
+- No request writes until it has asked for its token to be checked again and locked.
 
 The proofs stop at the SQL: they know which calls were made, but not what a statement finds, locks or writes. They say nothing of the reply to a request that fails, as with a 400, a 404, a lost connection or a commit that the database refuses.
 
@@ -84,6 +85,7 @@ The database doesn't know who is writing. So plain SQL can still close an order,
 - The SQL, including which screens and reorders are found, what a move writes and the queue's order, and the JSON of everything but a refused move. Random sequences of actions are compared with a plain model of the shop: each move's reply, the screens, their histories, and the queue's order, statuses, times and holders.
 - That the database's rules refuse what's listed above, and accept a real move.
 - The locks that make a reclaim and a reorder take turns. Each is stalled halfway while the other arrives, and two real copies of the server are raced.
-- Finding whose a token is, and their role, and that only managers list accounts. A token is checked as a request begins, so one that's under way when its token is revoked can finish.
+- Finding whose a token is, and their role, and that only managers list accounts. A read that's under way when its token is revoked can finish.
+- That nothing is saved with a token once it has been revoked or replaced, even by a request that began earlier.
 - That no token is stored or logged, that no reply depends on someone else's, and that a caller without one can't tell what the shop holds.
 - That a retried move is made once, through crashes and lost replies.

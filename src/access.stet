@@ -11,6 +11,7 @@ import server/http { SignedIn, Staff }
 import server/row
 import server/row_ids
 import server/tables
+import server/verbs
 import ./stages { Stage }
 
 // ## Callers
@@ -50,6 +51,40 @@ fn find_bearer(take hash: [u8; 32]) -> auth.LookupResult<Bearer> {
   :found(Bearer { account_id: owner.id, token_hash: hash }, Int(owner.role))
 }
 
+// The callers of the routes that write. Signing in comes before a request's body has arrived, so
+// these check the token again, in the transaction. Only they are given tables to write to.
+pub check Mover { by: SignedIn<Bearer> }
+pub check Manager { by: Staff<Bearer> }
+
+pub Mover is verbs.Caller<Bearer> {
+  checks = ["token"]
+  fn admit(take by: SignedIn<Bearer>, _given: (), edit tx: Tx) -> Mover {
+    hold_token(edit tx, by)
+    Mover { by }
+  }
+}
+
+pub Manager is verbs.Caller<Bearer> {
+  checks = ["token"]
+  fn admit(take by: Staff<Bearer>, _given: (), edit tx: Tx) -> Manager {
+    hold_token(edit tx, http.caller_of_staff(by))
+    Manager { by }
+  }
+}
+
+// A manager who changes someone's token. These take turns, by a lock on the admin's account, since
+// two who held their own tokens and waited for each other's would deadlock.
+pub check Issuer { pub readonly manager: Manager }
+
+pub Issuer is verbs.Caller<Bearer> {
+  checks = ["token"]
+  fn admit(take by: Staff<Bearer>, _given: (), edit tx: Tx) -> Issuer {
+    all = Accounts.whole().for_staff(by)
+    _ = row.required(tx.one<Int>("select id from {all} where id = {admin_id} for no key update"))
+    Issuer { manager: Manager.admit(by, (), edit tx) }
+  }
+}
+
 // Fails if the token has ended since the request began, and otherwise keeps it from ending until
 // the commit. The lock isn't a shared one, or a stream of writes could keep a revocation waiting.
 pub fn hold_token(edit tx: Tx, caller: SignedIn<Bearer>) {
@@ -83,8 +118,12 @@ pub data AccountName is Row { id: Int, name: Text }
 // Everyone may see who moved a screen.
 pub fn account_names() -> sql.Rows<AccountName> { Accounts.whole().any_owner_read("true") }
 
-pub fn accounts_for_manager(manager: Staff<Bearer>) -> sql.Writable<Accounts, sql.Everyone> {
-  Accounts.whole().for_staff(manager)
+pub fn accounts(manager: Staff<Bearer>) -> sql.Rows<Accounts> {
+  Accounts.whole().for_staff(manager).read_only()
+}
+
+pub fn accounts_for_manager(manager: Manager) -> sql.Writable<Accounts, sql.Everyone> {
+  Accounts.whole().for_staff(manager.by)
 }
 
 pub type Designs {}
@@ -97,9 +136,7 @@ pub Designs is row_ids.Table {
 
 pub fn designs() -> sql.Rows<Designs> { Designs.rows().read_only() }
 
-pub fn designs_for_manager(_: Staff<Bearer>) -> sql.Writable<Designs, sql.Everyone> {
-  Designs.rows()
-}
+pub fn designs_for_manager(_: Manager) -> sql.Writable<Designs, sql.Everyone> { Designs.rows() }
 
 // Entering an order and reclaiming a screen take turns by this lock, which lasts until the commit.
 // Returns none if there's no such design.
@@ -116,7 +153,7 @@ DryingTimes is tables.Shared {
 
 pub fn drying_times() -> sql.Rows<DryingTimes> { DryingTimes.rows().read_only() }
 
-pub fn drying_times_for_manager(_: Staff<Bearer>) -> sql.Writable<DryingTimes, sql.Everyone> {
+pub fn drying_times_for_manager(_: Manager) -> sql.Writable<DryingTimes, sql.Everyone> {
   DryingTimes.rows()
 }
 
@@ -137,14 +174,10 @@ pub Screens is row_ids.Table {
 
 pub fn screens() -> sql.Rows<Screens> { Screens.rows().read_only() }
 
-pub fn screens_for_manager(_: Staff<Bearer>) -> sql.Writable<Screens, sql.Everyone> {
-  Screens.rows()
-}
+pub fn screens_for_manager(_: Manager) -> sql.Writable<Screens, sql.Everyone> { Screens.rows() }
 
 // package.stet lets only moves.stet call this.
-pub fn screens_to_move(_: SignedIn<Bearer>) -> sql.Writable<Screens, sql.Everyone> {
-  Screens.rows()
-}
+pub fn screens_to_move(_: Mover) -> sql.Writable<Screens, sql.Everyone> { Screens.rows() }
 
 pub type StageChanges {}
 
@@ -156,8 +189,8 @@ StageChanges is tables.OfMember {
 pub fn stage_changes() -> sql.Rows<StageChanges> { StageChanges.whole().shared().read_only() }
 
 // A change that's added to these is recorded as the caller's. Only moves.stet may call this.
-pub fn own_stage_changes(caller: SignedIn<Bearer>) -> sql.Writable<StageChanges> {
-  StageChanges.writable(caller.owner())
+pub fn own_stage_changes(mover: Mover) -> sql.Writable<StageChanges> {
+  StageChanges.writable(mover.by.owner())
 }
 
 pub type Orders {}
@@ -174,4 +207,4 @@ pub Orders is row_ids.Table {
 
 pub fn orders() -> sql.Rows<Orders> { Orders.rows().read_only() }
 
-pub fn orders_for_manager(_: Staff<Bearer>) -> sql.Writable<Orders, sql.Everyone> { Orders.rows() }
+pub fn orders_for_manager(_: Manager) -> sql.Writable<Orders, sql.Everyone> { Orders.rows() }

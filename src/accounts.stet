@@ -8,7 +8,7 @@ import server/http { Created, SignedIn, Staff }
 import server/row
 import server/row_ids { Id }
 import server/verbs { Verbs }
-import ./access { Accounts, Bearer, Role }
+import ./access { Accounts, Bearer, Issuer, Manager, Role }
 import ./inputs { Name, Paging }
 
 pub fn add_routes(edit router: http.Router<Bearer>) {
@@ -28,12 +28,12 @@ fn show_own_account(caller: SignedIn<Bearer>) -> Account {
 }
 
 fn list_accounts(manager: Staff<Bearer>, paging: Paging) -> Page<Account> {
-  db.page<Account>(access.accounts_for_manager(manager), "id", paging.page())
+  db.page<Account>(access.accounts(manager), "id", paging.page())
 }
 
 data NewAccount is Json { name: Name, role: Role }
 
-fn add_account(manager: Staff<Bearer>, edit tx: Tx, new: NewAccount) -> Created<Account> {
+fn add_account(manager: Manager, edit tx: Tx, new: NewAccount) -> Created<Account> {
   Created(row.required(tx.execute_one<Account>("""
     insert into {access.accounts_for_manager(manager)} (name, role) values ({new.name}, {new.role})
     returning *
@@ -49,18 +49,16 @@ fn refuse_admin(id: Int) {
 }
 
 // The account's last token stops working.
-fn replace_token(manager: Staff<Bearer>, edit tx: Tx, id: Int) -> http.Response {
+fn replace_token(issuer: Issuer, edit tx: Tx, id: Int) -> http.Response {
   refuse_admin(id)
   token = auth.new_token()
-  tx.must_change(
-    "update {access.accounts_for_manager(manager)} set token_hash = {token.hash} where id = {id}"
-  )
+  accounts = access.accounts_for_manager(issuer.manager)
+  tx.must_change("update {accounts} set token_hash = {token.hash} where id = {id}")
   http.json_with_token(201, "token", token)
 }
 
-fn revoke_token(manager: Staff<Bearer>, edit tx: Tx, id: Int) {
+fn revoke_token(issuer: Issuer, edit tx: Tx, id: Int) {
   refuse_admin(id)
-  tx.must_change(
-    "update {access.accounts_for_manager(manager)} set token_hash = null where id = {id}"
-  )
+  accounts = access.accounts_for_manager(issuer.manager)
+  tx.must_change("update {accounts} set token_hash = null where id = {id}")
 }

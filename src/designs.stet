@@ -4,10 +4,10 @@ import json { Json }
 import sql { Row }
 import unicode
 import server/db { Page, Tx }
-import server/http { Created, SignedIn, Staff }
+import server/http { Created, SignedIn }
 import server/row_ids { Id }
 import server/verbs { Verbs }
-import ./access { Bearer, Designs }
+import ./access { Bearer, Designs, Manager }
 import ./inputs { Name, Paging }
 
 pub fn add_routes(edit router: http.Router<Bearer>) {
@@ -24,7 +24,7 @@ fn list_designs(_: SignedIn<Bearer>, paging: Paging) -> Page<Design> {
 data NewDesign is Json { name: Name }
 
 // If a design could be entered twice, a reorder for one copy wouldn't hold the other's screens.
-fn add_design(manager: Staff<Bearer>, edit tx: Tx, new: NewDesign) -> Created<Design> {
+fn add_design(manager: Manager, edit tx: Tx, new: NewDesign) -> Created<Design> {
   added = tx.execute_one<Design>("""
     insert into {access.designs_for_manager(manager)} (name, name_key)
     values ({new.name}, {unicode.name_key(new.name)})

@@ -2,9 +2,9 @@
 import json { Json }
 import sql { Row }
 import server/db { Tx }
-import server/http { SignedIn, Staff }
+import server/http { SignedIn }
 import server/verbs { Verbs }
-import ./access { Bearer }
+import ./access { Bearer, Manager }
 import ./stages { DryingSeconds, Stage }
 
 pub fn add_routes(edit router: http.Router<Bearer>) {
@@ -22,7 +22,7 @@ fn list_drying_times(_: SignedIn<Bearer>) -> DryingTimes {
 
 data NewTime is Json { seconds: DryingSeconds }
 
-fn set_drying_time(manager: Staff<Bearer>, edit tx: Tx, stage: Stage, new: NewTime) -> DryingTime {
+fn set_drying_time(manager: Manager, edit tx: Tx, stage: Stage, new: NewTime) -> DryingTime {
   times = access.drying_times_for_manager(manager)
   tx.must_change("update {times} set seconds = {new.seconds} where stage = {stage}")
   DryingTime { stage, seconds: new.seconds }

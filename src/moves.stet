@@ -3,9 +3,9 @@
 import error
 import json { Json }
 import server/db { Tx }
-import server/http { SignedIn }
+import server/http
 import server/verbs { Verbs }
-import ./access { Bearer }
+import ./access { Bearer, Mover }
 import ./holds { Hold }
 import ./screens { Screen, ScreenView }
 import ./stages { Refusal, Stage }
@@ -67,7 +67,7 @@ spec fn is_right_reply(reply: Outcome, screen: Screen, holders: [Hold], to: Stag
     and refused.next_stage == screen.condition.stage.next()
 }
 
-fn move_screen(caller: SignedIn<Bearer>, edit tx: Tx, id: Int, move: Move) -> Outcome {
+fn move_screen(mover: Mover, edit tx: Tx, id: Int, move: Move) -> Outcome {
   // What's saved is the move that was asked for, and only if the rules allow it for the screen and
   // the reorders that were read under their locks.
   claim before save_move(_, _, saved_screen, saved_move) {
@@ -101,14 +101,14 @@ fn move_screen(caller: SignedIn<Bearer>, edit tx: Tx, id: Int, move: Move) -> Ou
   }
 
   check_design(edit tx, move)
-  screen = lock_screen(edit tx, caller, id)
+  screen = lock_screen(edit tx, mover, id)
   held_by = lock_holds(edit tx, screen)
   if stages.refusal(screen.condition, not held_by.is_empty(), move.to, screen.now)
       is some(refusal) {
     return :refused(explain(refusal, screen, held_by))
   }
 
-  save_move(edit tx, caller, screen, move)
+  save_move(edit tx, mover, screen, move)
   :moved(screens.find(edit tx, id).view())
 }
 
@@ -124,14 +124,14 @@ fn check_design(edit tx: Tx, move: Move) {
 }
 
 // Keeps the screen and its drying time from changing until the commit, and returns them.
-fn lock_screen(edit tx: Tx, caller: SignedIn<Bearer>, id: Int) -> Screen {
+fn lock_screen(edit tx: Tx, mover: Mover, id: Int) -> Screen {
   claim before screens.find(_, _) { access.lock_drying_time returned _ }
   claim if succeeds {
     any screens.find(_, found_id) returned found { found_id == id and result == found }
   }
 
   stage = error.found(
-    tx.one<Stage>("select stage from {access.screens_to_move(caller)} where id = {id} for update")
+    tx.one<Stage>("select stage from {access.screens_to_move(mover)} where id = {id} for update")
   )
   access.lock_drying_time(edit tx, stage)
   screens.find(edit tx, id)
@@ -150,7 +150,7 @@ fn lock_holds(edit tx: Tx, screen: Screen) -> List<Hold> {
   holds.lock_and_list(edit tx, screen.design_id else panic("a printed screen has a design"))
 }
 
-fn save_move(edit tx: Tx, caller: SignedIn<Bearer>, screen: Screen, move: Move) {
+fn save_move(edit tx: Tx, mover: Mover, screen: Screen, move: Move) {
   design_id = match move.to {
     :exposed => move.design_id
     :printed => screen.design_id
@@ -158,12 +158,12 @@ fn save_move(edit tx: Tx, caller: SignedIn<Bearer>, screen: Screen, move: Move) 
   }
 
   tx.must_change("""
-    update {access.screens_to_move(caller)}
+    update {access.screens_to_move(mover)}
     set stage = {move.to}, design_id = {design_id}, moved_at = {screen.now}
     where id = {screen.id}
     """)
   tx.execute("""
-    insert into {access.own_stage_changes(caller)} (screen_id, from_stage, to_stage, design_id, moved_at)
+    insert into {access.own_stage_changes(mover)} (screen_id, from_stage, to_stage, design_id, moved_at)
     values ({screen.id}, {screen.condition.stage}, {move.to}, {design_id else screen.design_id}, {screen.now})
     """)
 }

@@ -3,11 +3,11 @@ import error
 import json { Json }
 import sql { Row }
 import server/db { Page, Tx }
-import server/http { Created, SignedIn, Staff }
+import server/http { Created, SignedIn }
 import server/row
 import server/row_ids { Id }
 import server/verbs { Verbs }
-import ./access { Bearer, Orders }
+import ./access { Bearer, Manager, Orders }
 import ./inputs { Name, Paging }
 
 pub fn add_routes(edit router: http.Router<Bearer>) {
@@ -47,7 +47,7 @@ fn show_order(_: SignedIn<Bearer>, id: Int) -> Order {
 // `is_reorder` is only needed if the design's first order was never entered here.
 data NewOrder is Json { customer: Name, design_id: Int, is_reorder: Bool = false }
 
-fn enter_order(manager: Staff<Bearer>, edit tx: Tx, new: NewOrder) -> Created<Order> {
+fn enter_order(manager: Manager, edit tx: Tx, new: NewOrder) -> Created<Order> {
   // An order is only saved under its design's lock, which a reclaim takes too.
   claim before db.Tx.execute_one(_, _) { access.lock_design(_, new.design_id) returned some(_) }
   claim never uses db.Db.write except [db.Tx.execute_one]
@@ -68,15 +68,15 @@ fn enter_order(manager: Staff<Bearer>, edit tx: Tx, new: NewOrder) -> Created<Or
     """)))
 }
 
-fn fulfill_order(manager: Staff<Bearer>, edit tx: Tx, id: Int) -> Order {
+fn fulfill_order(manager: Manager, edit tx: Tx, id: Int) -> Order {
   close_order(manager, edit tx, id, :fulfilled)
 }
 
-fn cancel_order(manager: Staff<Bearer>, edit tx: Tx, id: Int) -> Order {
+fn cancel_order(manager: Manager, edit tx: Tx, id: Int) -> Order {
   close_order(manager, edit tx, id, :canceled)
 }
 
-fn close_order(manager: Staff<Bearer>, edit tx: Tx, id: Int, status: Status) -> Order {
+fn close_order(manager: Manager, edit tx: Tx, id: Int, status: Status) -> Order {
   orders = access.orders_for_manager(manager)
   order = error.found(tx.find_for_update<Order>(orders, id))
   if order.status != :pending {

@@ -4,10 +4,10 @@ import json { Json }
 import sql { Row }
 import unicode
 import server/db { Page, Tx }
-import server/http { Created, SignedIn, Staff }
+import server/http { Created, SignedIn }
 import server/row_ids { Id }
 import server/verbs { Verbs }
-import ./access { Bearer, Screens }
+import ./access { Bearer, Manager, Screens }
 import ./inputs { Name, Paging }
 import ./stages { Condition, Stage }
 
@@ -79,7 +79,7 @@ fn show_screen(_: SignedIn<Bearer>, edit tx: Tx, id: Int) -> ScreenView { find(e
 
 data NewScreen is Json { label: Name }
 
-fn add_screen(manager: Staff<Bearer>, edit tx: Tx, new: NewScreen) -> Created<ScreenView> {
+fn add_screen(manager: Manager, edit tx: Tx, new: NewScreen) -> Created<ScreenView> {
   id = tx.execute_one<Int>("""
     insert into {access.screens_for_manager(manager)} (label, label_key)
     values ({new.label}, {unicode.name_key(new.label)})
