@@ -5,8 +5,8 @@ import tasks
 import server/scenarios { move_clock, wait }
 import server/test_db
 import ./shop {
-  admin, expose, given_design, given_printed, given_screen, move, reorder, set_drying, skip_drying,
-  stall_writes, with_server, with_upgraded_server,
+  admin, expose, given_design, given_printed, given_screen, move, order, reorder, set_drying,
+  skip_drying, stall_writes, with_server, with_upgraded_server,
 }
 
 with scenarios
@@ -313,6 +313,56 @@ test "another program's reorder stops a reclaim that has already passed its chec
     expect is_entered and reclaim.status() == 500
     expect admin().get("/screens/{screen}/history").int_at("items.size") == 3
     expect move(admin(), screen, "clean").text_at("code") == "held"
+  })
+}
+
+fn after<R>(delay: Duration, f: fn() -> R) -> R {
+  wait(delay)
+  f()
+}
+
+// Sends the statements at read committed, as most programs do, and commits two seconds from now.
+fn send_slowly(statements: [Sql]) {
+  gate: Sql = "select pg_advisory_xact_lock(1)"
+  _ = tasks.all(
+    () => stall_writes(gate),
+    () => after(500ms, () => {
+      with db.Pool = db.new_pool(), db.Db = test_db.of_scene() {
+        db.read_committed(tx => {
+          for statement in statements { tx.execute(db.unchecked(statement)) }
+          tx.execute(db.unchecked(gate))
+        })
+      }
+    }),
+  )
+}
+
+test "an order waits for another program's that's on its way in, and is a reorder" {
+  with_server(() => {
+    skip_drying()
+    design = given_design("Fun Run")
+    screen = given_printed("A1", design)
+    (_, entered) = tasks.all(
+      () => send_slowly([new_order(design, false)]),
+      () => after(1s, () => order("Striders", design)),
+    )
+
+    expect entered.json_at("is_reorder") == "true"
+    expect move(admin(), screen, "clean").text_at("code") == "held"
+  })
+}
+
+test "a reclaim waits for another program's reorder that's on its way in, and is refused" {
+  with_server(() => {
+    skip_drying()
+    design = given_design("Fun Run")
+    screen = given_printed("A1", design)
+    (_, reclaim) = tasks.all(
+      () => send_slowly([new_order(design, true)]),
+      () => after(1s, () => move(admin(), screen, "clean")),
+    )
+
+    expect reclaim.status() == 409 and reclaim.text_at("code") == "held"
   })
 }
 
