@@ -77,7 +77,7 @@ The proofs stop at the SQL: they know which calls were made, but not what a stat
 - A move is dated by the database's clock, between the start of its transaction and the commit. That time doesn't change until the next move.
 - A screen keeps its design from exposure until it's reclaimed, and isn't reclaimed while that design has a pending reorder.
 - Each move adds one row to the history, with its stages, design and time. No other row is added, and none is changed or deleted. So a transaction can move a screen just once.
-- An order with a higher id than another for its design is a reorder. An order is never deleted, keeps its design and whether it's a reorder, and stays closed once it's closed.
+- A new order is a reorder if its design already has a first order, or any order with a lower id. An order is never deleted, keeps its design and whether it's a reorder, and stays closed once it's closed.
 
 The database doesn't know who is writing. So plain SQL can still close an order, set a drying time, change a name or a label, or record a move as anyone's, and the tables' owner can drop the rules. Rows that were stored before a rule was added aren't checked again, and a screen whose history lacks its last move can be given that row. If another program enters a reorder in the middle of a reclaim, the screen is kept, but the reclaim gets 500 and not 409.
 

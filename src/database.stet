@@ -213,5 +213,16 @@ pub Migrations is db.Schema {
     ),
     db_rules.on_update("screen_keeps_its_id", "screen", "new.id = old.id"),
     db_rules.on_delete("screen_is_kept", "screen", "false"),
+
+    // `later_order_is_reorder` goes by ids, which aren't committed in order.
+    db_rules.on_insert(
+      "design_has_one_first_order",
+      "customer_order",
+      """
+        new.is_reorder or not exists (
+          select 1 from customer_order
+          where design_id = new.design_id and id <> new.id and not is_reorder)
+        """,
+    ),
   ]
 }

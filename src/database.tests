@@ -249,6 +249,26 @@ test "a design's later orders can't be entered as first ones, which would hold n
   })
 }
 
+fn numbered_order(id: Int, is_reorder: Bool) -> Sql {
+  """
+    insert into customer_order (id, customer, design_id, is_reorder)
+    values ({id}, 'Harriers', 1, {is_reorder})
+    """
+}
+
+test "a design never has two first orders, whatever their ids, and a reorder is always accepted" {
+  (id, is_reorder) = (each(10, 30), each(false, true))
+  with_server(() => {
+    _ = given_design("Fun Run")
+    send([numbered_order(20, false)])
+    with db.Pool = db.new_pool(), db.Db = test_db.of_scene() {
+      expect is_refused([numbered_order(id, is_reorder)]) == not is_reorder
+    }
+
+    expect order("Striders", 1).json_at("is_reorder") == "true"
+  })
+}
+
 test "the orders and the history can't be truncated" {
   with_server(() => {
     _ = (reorder("Harriers", given_design("Fun Run")), move(admin(), given_screen("A1"), "coated"))
@@ -439,5 +459,18 @@ test "screens with a false or a missing history don't stop an upgrade, and can s
     expect move(admin(), 1, "coated").status() == 200
     expect move(admin(), 2, "clean").status() == 200
     expect not commits("history_follows_screen", [history_row("coated", "exposed", 1)])
+  })
+}
+
+test "a design that already has two first orders doesn't stop an upgrade, and can be reordered" {
+  damage: List<Sql> = [
+    "insert into design (name, name_key) values ('Fun Run', 'fun run')",
+    new_order(1, false),
+    new_order(1, false),
+  ]
+
+  with_upgraded_server(damage, () => {
+    expect order("Striders", 1).json_at("is_reorder") == "true"
+    expect admin().post("/orders/2/fulfill", "").status() == 200
   })
 }
