@@ -79,12 +79,12 @@ The proofs stop at the SQL: they know which calls were made, but not what a stat
 - Each move adds one row to the history, with its stages, design and time. No other row is added, and none is changed or deleted. So a transaction can move a screen just once.
 - A new order is a reorder if its design already has a first order, or any order with a lower id. An order is never deleted, keeps its design and whether it's a reorder, and stays closed once it's closed.
 
-The database doesn't know who is writing. So plain SQL can still close an order, set a drying time, change a name or a label, or record a move as anyone's, and the tables' owner can drop the rules. Rows that were stored before a rule was added aren't checked again, and a screen whose history lacks its last move can be given that row. If another program enters a reorder in the middle of a reclaim, the screen is kept, but the reclaim gets 500 and not 409.
+The database doesn't know who is writing. So plain SQL can still close an order, set a drying time, change a name or a label, or record a move as anyone's, and the tables' owner can drop the rules. Rows that were stored before a rule was added aren't checked again, and a screen whose history lacks its last move can be given that row.
 
 **Only tested:**
 - The SQL, including which screens and reorders are found, what a move writes and the queue's order, and the JSON of everything but a refused move. Random sequences of actions are compared with a plain model of the shop: each move's reply, the screens, their histories, and the queue's order, statuses, times and holders.
 - That the database's rules refuse what's listed above, and accept a real move.
-- The locks that make a reclaim and a reorder take turns. Each is stalled halfway while the other arrives, and two real copies of the server are raced.
+- The locks that make a reclaim and a reorder take turns, even if another program enters the reorder. Each is stalled halfway while the other arrives, and two real copies of the server are raced.
 - Finding whose a token is, and their role, and that only managers list accounts. A read that's under way when its token is revoked can finish.
 - That nothing is saved with a token once it has been revoked or replaced, even by a request that began earlier.
 - That no token is stored or logged, that no reply depends on someone else's, and that a caller without one can't tell what the shop holds.

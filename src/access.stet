@@ -139,9 +139,10 @@ pub fn designs() -> sql.Rows<Designs> { Designs.rows().read_only() }
 pub fn designs_for_manager(_: Manager) -> sql.Writable<Designs, sql.Everyone> { Designs.rows() }
 
 // Entering an order and reclaiming a screen take turns by this lock, which lasts until the commit.
+// It's `for update` so that another program's order takes its turn too, by its foreign key.
 // Returns none if there's no such design.
 pub fn lock_design(edit tx: Tx, id: Int) -> Int? {
-  tx.one<Int>("select id from {Designs.rows()} where id = {id} for no key update")
+  tx.one<Int>("select id from {Designs.rows()} where id = {id} for update")
 }
 
 pub type DryingTimes {}

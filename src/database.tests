@@ -311,32 +311,7 @@ test "a held screen can't be swapped for a clean one with its id" {
   })
 }
 
-// The other program doesn't take the design's lock, so only the rule at the commit can stop this.
-test "another program's reorder stops a reclaim that has already passed its checks" {
-  with_server(() => {
-    skip_drying()
-    design = given_design("Fun Run")
-    screen = given_printed("A1", design)
-
-    (_, reclaim, is_entered) = tasks.all(
-      () => stall_writes("lock table stage_change in share mode"),
-      () => {
-        wait(500ms)
-        move(admin(), screen, "clean")
-      },
-      () => {
-        wait(1s)
-        commits("reorder_holds_screen", [new_order(design, true)])
-      },
-    )
-
-    expect is_entered and reclaim.status() == 500
-    expect admin().get("/screens/{screen}/history").int_at("items.size") == 3
-    expect move(admin(), screen, "clean").text_at("code") == "held"
-  })
-}
-
-fn after<R>(delay: Duration, f: fn() -> R) -> R {
+fn after<R, E>(delay: Duration, f: fn() -> R fails E) -> R fails E {
   wait(delay)
   f()
 }
@@ -383,6 +358,50 @@ test "a reclaim waits for another program's reorder that's on its way in, and is
     )
 
     expect reclaim.status() == 409 and reclaim.text_at("code") == "held"
+  })
+}
+
+test "another program's reorder waits for a reclaim that has passed its checks" {
+  with_server(() => {
+    skip_drying()
+    design = given_design("Fun Run")
+    screen = given_printed("A1", design)
+
+    (_, reclaim, stage_once_entered) = tasks.all(
+      () => stall_writes("lock table stage_change in share mode"),
+      () => after(500ms, () => move(admin(), screen, "clean")),
+      () => {
+        wait(1s)
+        send([new_order(design, true)])
+        admin().get("/screens/{screen}").text_at("stage")
+      },
+    )
+
+    expect reclaim.status() == 200 and stage_once_entered == "clean"
+  })
+}
+
+// Neither takes the design's lock, so only the rule at the commit can stop this.
+test "one program's reorder stops another's reclaim that's on its way in" {
+  with_server(() => {
+    skip_drying()
+    design = given_design("Fun Run")
+    screen = given_printed("A1", design)
+
+    (is_stopped, _) = tasks.all(
+      () => {
+        send_slowly(recorded_move("printed", "clean", design)) catch e {
+          return e.cause is :rejected and "{e}".contains("reorder_holds_screen")
+        }
+
+        false
+      },
+      () => after(1s, () => send([new_order(design, true)])),
+    )
+
+    expect is_stopped
+    expect admin().get("/screens/{screen}/history").int_at("items.size") == 3
+    expect move(admin(), screen, "clean").text_at("code") == "held"
   })
 }
 
