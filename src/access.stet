@@ -87,11 +87,12 @@ pub Issuer is verbs.Caller<Bearer> {
 
 // Fails if the token has ended since the request began, and otherwise keeps it from ending until
 // the commit. The lock isn't a shared one, or a stream of writes could keep a revocation waiting.
+// The admin's token is a setting, so it can't end while the server runs.
 pub fn hold_token(edit tx: Tx, caller: SignedIn<Bearer>) {
   hash = caller.id.token_hash else return
   own = Accounts.writable(caller.owner())
   if tx.one<Int>("select id from {own} where token_hash = {hash} for no key update") is none {
-    fail error.new(401, code: "token_ended")
+    fail error.new(401, "That token has been revoked or replaced.", code: "token_ended")
   }
 }
 
