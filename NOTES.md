@@ -3,7 +3,9 @@
 ## Open questions about the spec
 - **Does a design's first order hold its screens?** The spec only says that a reorder does, so a first order holds nothing. So that a repeat can't lose its screens by being entered the wrong way, every later order for a design counts as a reorder, whoever the customer is.
 - **Does a new drying time apply to screens that are already drying?** Here it does, so a manager can allow for a damp day or correct a slip. The time that a refusal gave can therefore change.
-- **What happens to a spoiled screen?** Stages can't be skipped, so one that was badly coated, or exposed with the wrong design, has to be recorded through to printed before it can be reclaimed.
+- **What happens to a spoiled screen?** Stages can't be skipped, so one that was badly coated, or exposed with the wrong design, has to be recorded through to printed before it can be reclaimed. If it was being made for a reorder, it's then held, and can't be washed until that order is closed. A move that scraps a screen would solve both.
+- **Are names that only look alike the same design?** Here "Fun Run" with two spaces, a no-break space or an invisible character is another design, so a reorder entered for it doesn't hold the first one's screens. Refusing such names would need a decision on any that are already stored.
+- **Does a queue of several pages have to be from one moment?** Here each page is read afresh. If a screen's hold starts or ends between two pages, it can be on both or on neither, until the queue is read again. A reclaim is always checked anew. Sending the whole queue at once would avoid that.
 
 ## Rules that must always hold
 1. A screen is never reclaimed while a reorder for its design is pending, even one that was entered after the worker looked at the queue. A hold ends only when its reorder is fulfilled or canceled.
@@ -28,4 +30,5 @@
 - Names and labels have 1 to 200 characters, and can't be blank. No two designs have the same name, and no two screens the same label, ignoring case and the spaces around them.
 - Nothing is renamed or deleted. When someone leaves, revoke their token, and their name stays in the history.
 - Tokens don't expire. Any manager can replace or revoke anyone's, except the admin's, which is the setting ADMIN_TOKEN.
+- `GET /healthz` says that the server is up, even if the database isn't.
 - Times are the database's, in UTC and whole milliseconds.

@@ -57,7 +57,7 @@ All but `GET /healthz` need a bearer token.
 
 A refused move gets 409, with the screen's `stage` and `next_stage`, and a `code`: `wrong_stage`, `still_drying` with `ready_at`, or `held` with `held_by`. If the database's clock is set back in the middle of a move, that can get a 409 with only an `error`, and can be tried again.
 
-A list has up to 100 `items`, or `?limit=`. If it has a `next`, pass that as `?after=` for the rest. To retry a write safely, send the same `Idempotency-Key` header each time.
+A list has up to 100 `items`, or `?limit=`. If it has a `next`, pass that as `?after=` for the rest. To retry a write safely, send the same `Idempotency-Key` header each time. A retry of `POST /accounts/:id/token` is the exception, and makes another token.
 
 ## What's proved, and what isn't
 **Proved,** from the stage, times and reorders that were read from the database:
@@ -68,7 +68,7 @@ A list has up to 100 `items`, or `?limit=`. If it has a `next`, pass that as `?a
 - The queue has each screen that its query found, in that order. It calls one washable exactly when reclaiming it would be allowed, held exactly when it lists a reorder, and otherwise drying.
 - A reclaim asks for its design's lock before it reads the reorders, and an order asks for it before it's saved.
 - Every route but `GET /healthz` needs a token, and every route that writes, apart from a move, needs a manager's.
-- No request writes until it has asked for its token to be checked again and locked.
+- No request writes until it has asked for its token to be checked again and locked. The admin's is a setting, and is only checked as a request begins.
 
 The proofs stop at the SQL: they know which calls were made, but not what a statement finds, locks or writes. They say nothing of the reply to a request that fails, as with a 400, a 404, a lost connection or a commit that the database refuses.
 
@@ -79,7 +79,7 @@ The proofs stop at the SQL: they know which calls were made, but not what a stat
 - Each move adds one row to the history, with its stages, design and time. No other row is added, and none is changed or deleted. So a transaction can move a screen just once.
 - A new order is a reorder if its design already has a first order, or any order with a lower id. An order is never deleted, keeps its design and whether it's a reorder, and stays closed once it's closed.
 
-The database doesn't know who is writing. So plain SQL can still close an order, set a drying time, change a name or a label, or record a move as anyone's, and the tables' owner can drop the rules. Rows that were stored before a rule was added aren't checked again, and a screen whose history lacks its last move can be given that row.
+The database doesn't know who is writing. So plain SQL can still close an order, set a drying time, change a name or a label, or record a move as anyone's, and the tables' owner can drop the rules. It can shorten a screen's drying by dating a move from the start of a long transaction. If it gives a history row an id of its own that's too high, that screen's later moves get 500. Rows that were stored before a rule was added aren't checked again, and a screen whose history lacks its last move can be given that row.
 
 **Only tested:**
 - The SQL, including which screens and reorders are found, what a move writes and the queue's order, and the JSON of everything but a refused move. Random sequences of actions are compared with a plain model of the shop: each move's reply, the screens, their histories, and the queue's order, statuses, times and holders.
