@@ -9,7 +9,8 @@ import server/row
 import server/row_ids { Id }
 import server/verbs { Verbs }
 import ./access { Accounts, Bearer, Issuer, Manager, Role }
-import ./inputs { Name, Paging }
+import ./inputs { Paging }
+import ./names { Name }
 
 pub fn add_routes(edit router: http.Router<Bearer>) {
   router.read("GET /me", show_own_account)

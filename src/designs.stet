@@ -8,7 +8,8 @@ import server/http { Created, SignedIn }
 import server/row_ids { Id }
 import server/verbs { Verbs }
 import ./access { Bearer, Designs, Manager }
-import ./inputs { Name, Paging }
+import ./inputs { Paging }
+import ./names { Name }
 
 pub fn add_routes(edit router: http.Router<Bearer>) {
   router.read("GET /designs", list_designs)

@@ -8,7 +8,8 @@ import server/row
 import server/row_ids { Id }
 import server/verbs { Verbs }
 import ./access { Bearer, Manager, Orders }
-import ./inputs { Name, Paging }
+import ./inputs { Paging }
+import ./names { Name }
 
 pub fn add_routes(edit router: http.Router<Bearer>) {
   router.read("GET /orders", list_orders)

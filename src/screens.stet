@@ -8,7 +8,8 @@ import server/http { Created, SignedIn }
 import server/row_ids { Id }
 import server/verbs { Verbs }
 import ./access { Bearer, Manager, Screens }
-import ./inputs { Name, Paging }
+import ./inputs { Paging }
+import ./names { Name }
 import ./stages { Condition, Stage }
 
 pub fn add_routes(edit router: http.Router<Bearer>) {
