@@ -1,0 +1,157 @@
+import json
+import sql
+import tasks
+import unicode
+import server/scenarios { Reply, TestClient, wait }
+import ./shop {
+  admin, given_design, given_screen, hire, order, stall_writes, with_server, with_upgraded_server,
+}
+
+with scenarios
+
+// Designs' names and screens' labels follow one rule.
+table Kind | path: Str  | field: Str | code: Str {
+  design   | "/designs" | "name"     | "name_taken"
+  screen   | "/screens" | "label"    | "label_taken"
+}
+
+fn Kind.add(self, name: Str, by: TestClient = admin()) -> Reply {
+  by.post(@path, json.object().put(@field, name).finish())
+}
+
+fn Kind.is_taken(self, reply: Reply) -> Bool {
+  reply.status() == 409 and reply.text_at("code") == @code
+}
+
+fn Kind.refuses(self, name: Str) -> Bool { @is_taken(@add(name)) }
+
+fn Kind.listed(self) -> List<Text> {
+  page = admin().get(@path)
+  List.filled_by(page.int_at("items.size"), i => page.text_at("items.{i}.{@field}"))
+}
+
+// What the last release wrote, whose key ignored only case and the spaces at either end.
+fn Kind.old_insert(self, name: Str) -> Sql {
+  match self {
+    :design => "insert into design (name, name_key) values ({name}, {unicode.name_key(name)})"
+    :screen => "insert into screen (label, label_key) values ({name}, {unicode.name_key(name)})"
+  }
+}
+
+test "a design can't be entered again with other spaces or invisible characters" {
+  with_server(() => {
+    _ = given_design("Fun Run")
+    twins: [Str; 7] = [
+      "Fun  Run",
+      "fun\u{a0}run",
+      "Fun\tRun",
+      "Fun Run\u{200b}",
+      "\u{feff}Fun Run",
+      "Fu\u{ad}n Run",
+      "Fun \u{200b} Run",
+    ]
+    for twin in twins { expect Kind.design.refuses(twin) }
+    expect Kind.design.listed() == ["Fun Run"]
+  })
+}
+
+test "a space counts and an invisible character doesn't, and a name is shown as it was typed" {
+  with_server(() => {
+    _ = given_design("Fun Run")
+    expect Kind.design.add("FunRun").status() == 201
+    expect Kind.design.refuses("Fun\u{200b}Run")
+    added = Kind.design.add(" Spring  Fair")
+    expect added.status() == 201 and added.text_at("name") == " Spring  Fair"
+    expect Kind.design.listed() == ["Fun Run", "FunRun", " Spring  Fair"]
+  })
+}
+
+test "a screen's label can't be entered again with other spaces" {
+  with_server(() => {
+    _ = given_screen("A 1")
+    expect Kind.screen.refuses("a  1") and Kind.screen.refuses("A\u{a0}1")
+    expect Kind.screen.add("A1").status() == 201
+  })
+}
+
+// Sends `name` in each field that takes one, and returns those fields with their replies.
+fn send_everywhere(name: Str, design: Int) -> List<(Text, Reply)> {
+  account = json.object().put("name", name).put("role", "worker").finish()
+  [
+    ("name", Kind.design.add(name)),
+    ("label", Kind.screen.add(name)),
+    ("name", admin().post("/accounts", account)),
+    ("customer", order(name, design)),
+  ]
+}
+
+test "a name with nothing but spaces and invisible characters is blank" {
+  with_server(() => {
+    design = given_design("Fun Run")
+    for (field, reply) in send_everywhere(each("\u{200b}", " \u{ad}\u{a0}"), design) {
+      expect reply.status() == 400 and reply.text_at("field") == field
+    }
+  })
+}
+
+test "the limit of 200 characters counts those that are invisible" {
+  with_server(() => {
+    design = given_design("Fun Run")
+    longest = "A" + "\u{200b}".repeat(199)
+    for (field, reply) in send_everywhere("{longest}\u{200b}", design) {
+      expect reply.status() == 400 and reply.text_at("field") == field
+    }
+
+    for (field, reply) in send_everywhere(longest, design) {
+      expect reply.status() == 201 and reply.text_at(field) == longest
+    }
+  })
+}
+
+const old_names: [Str; 4] = ["Fun Run", "Fun  Run", "Spring\u{a0}Fair", "\u{200b}"]
+
+test "twins and blank names that were stored earlier keep working, and can't be matched" {
+  first_orders: Sql = """
+    insert into customer_order (customer, design_id, is_reorder)
+    select name, id, false from design order by id
+    """
+  rows = Kind.all.flat_map(kind => old_names.map(name => kind.old_insert(name))) + [first_orders]
+
+  with_upgraded_server(rows, () => {
+    for kind in Kind.all {
+      expect kind.refuses("Spring Fair") and kind.refuses("Fun   Run")
+      expect kind.listed() == old_names.map(name => "{name}")
+    }
+
+    orders = admin().get("/orders")
+    expect orders.int_at("items.size") == 4
+    for i, name in old_names {
+      expect orders.text_at("items.{i}.customer") == name
+      expect orders.int_at("items.{i}.design_id") == i + 1
+
+      entered = order("Harriers", i + 1)
+      expect entered.status() == 201 and entered.json_at("is_reorder") == "true"
+      expect admin().get("/orders?design_id={i + 1}").int_at("items.size") == 2
+      expect shop.move(admin(), i + 1, "coated").text_at("label") == name
+    }
+  })
+}
+
+// Both are stalled after anything that they read, and before they write.
+test "of two managers who enter twins at once, one is refused" {
+  kind = each(Kind.all)
+  with_server(() => {
+    (meg, max) = (hire("meg", "manager"), hire("max", "manager"))
+    (_, (first, second)) = tasks.all(
+      () => stall_writes("lock table design, screen in share mode"),
+      () => {
+        wait(500ms)
+        tasks.all(() => kind.add("Fun Run", meg), () => kind.add("Fun  Run", max))
+      },
+    )
+
+    (added, refused) = if first.status() == 201 { (first, second) } else { (second, first) }
+    expect added.status() == 201 and kind.is_taken(refused)
+    expect kind.listed().size == 1
+  })
+}
