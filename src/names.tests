@@ -1,4 +1,5 @@
 import json
+import sim
 import sql
 import tasks
 import unicode
@@ -153,5 +154,99 @@ test "of two managers who enter twins at once, one is refused" {
     (added, refused) = if first.status() == 201 { (first, second) } else { (second, first) }
     expect added.status() == 201 and kind.is_taken(refused)
     expect kind.listed().size == 1
+  })
+}
+
+// ## Any spelling
+// A name is drawn as pieces, so the test knows how it reads without using the unicode library.
+
+// Unicode's White_Space and Default_Ignorable_Code_Point, as the first and last of each range.
+const spaces: [(u32, u32); 10] = [
+  (0x9, 0xd),
+  (0x20, 0x20),
+  (0x85, 0x85),
+  (0xa0, 0xa0),
+  (0x1680, 0x1680),
+  (0x2000, 0x200a),
+  (0x2028, 0x2029),
+  (0x202f, 0x202f),
+  (0x205f, 0x205f),
+  (0x3000, 0x3000),
+]
+
+const invisibles: [(u32, u32); 17] = [
+  (0xad, 0xad),
+  (0x34f, 0x34f),
+  (0x61c, 0x61c),
+  (0x115f, 0x1160),
+  (0x17b4, 0x17b5),
+  (0x180b, 0x180f),
+  (0x200b, 0x200f),
+  (0x202a, 0x202e),
+  (0x2060, 0x206f),
+  (0x3164, 0x3164),
+  (0xfe00, 0xfe0f),
+  (0xfeff, 0xfeff),
+  (0xffa0, 0xffa0),
+  (0xfff0, 0xfff8),
+  (0x1bca0, 0x1bca3),
+  (0x1d173, 0x1d17a),
+  (0xe0000, 0xe0fff),
+]
+
+fn draw_char(ranges: [(u32, u32)]) -> Text {
+  (first, last) = ranges[Sim.below(ranges.size)]
+  char = Char.of(first + u32(Sim.below(last - first + 1))) else panic("no range has a surrogate")
+  "{char}"
+}
+
+// There are few letters, so that names often match.
+const plain_letters: [Str; 2] = ["e", "E"]
+const accented_letters: [Str; 4] = ["é", "É", "e\u{301}", "E\u{200d}\u{301}"]
+
+data Spelling { typed: Text, words: List<Text> }
+
+fn draw_spelling() -> Spelling {
+  var typed = "", reads = ""
+  for _ in 0..Sim.below(7) {
+    (piece, seen): (Text, Str) = match Sim.below(6) {
+      0 => (plain_letters[Sim.below(plain_letters.size)], "e")
+      1 => (accented_letters[Sim.below(accented_letters.size)], "é")
+      2 | 3 => (draw_char(spaces), " ")
+      else => (draw_char(invisibles), "")
+    }
+
+    typed.add(piece)
+    reads.add(seen)
+  }
+
+  Spelling { typed, words: reads.words().map(word => "{word}") }
+}
+
+test "a name is added exactly when it has words, and no stored name has the same" (kind: Kind) {
+  set_time_limit(120s)
+  var stored = List<Spelling>()
+  for _ in 0..8 {
+    old = draw_spelling()
+    key = unicode.name_key(old.typed)
+    if key != "" and stored.all(other => unicode.name_key(other.typed) != key) { stored.push(old) }
+  }
+
+  entered = List.filled_by(30, _ => draw_spelling())
+  with_upgraded_server(stored.map(old => kind.old_insert(old.typed)), () => {
+    var expected = copy stored
+    for new in entered {
+      reply = kind.add(new.typed)
+      if new.words.is_empty() {
+        expect reply.status() == 400 and reply.text_at("field") == kind.field
+      } else if expected.any(other => other.words == new.words) {
+        expect kind.is_taken(reply)
+      } else {
+        expect reply.status() == 201
+        expected.push(new)
+      }
+    }
+
+    expect kind.listed() == expected.map(name => name.typed)
   })
 }
