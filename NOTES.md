@@ -4,7 +4,6 @@
 - **Does a design's first order hold its screens?** The spec only says that a reorder does, so a first order holds nothing. So that a repeat can't lose its screens by being entered the wrong way, every later order for a design counts as a reorder, whoever the customer is.
 - **Does a new drying time apply to screens that are already drying?** Here it does, so a manager can allow for a damp day or correct a slip. The time that a refusal gave can therefore change.
 - **What happens to a spoiled screen?** Stages can't be skipped, so one that was badly coated, or exposed with the wrong design, has to be recorded through to printed before it can be reclaimed. If it was being made for a reorder, it's then held, and can't be washed until that order is closed. A move that scraps a screen would solve both.
-- **Are names that only look alike the same design?** Here "Fun Run" with two spaces, a no-break space or an invisible character is another design, so a reorder entered for it doesn't hold the first one's screens. Refusing such names would need a decision on any that are already stored.
 - **Does a queue of several pages have to be from one moment?** Here each page is read afresh. If a screen's hold starts or ends between two pages, it can be on both or on neither, until the queue is read again. A reclaim is always checked anew. Sending the whole queue at once would avoid that.
 
 ## Rules that must always hold
@@ -27,7 +26,8 @@
 - Within each status, the queue lists the screen that was printed first at the top, and breaks a tie by id.
 - Any refused move of a held screen has `held_by`, whatever its `code`.
 - A screen that's both drying and held is `held` in the queue. Reclaiming it is refused as `still_drying`, with both `ready_at` and `held_by`.
-- Names and labels have 1 to 200 characters, and can't be blank. No two designs have the same name, and no two screens the same label, ignoring case and the spaces around them.
+- Two designs' names, or two screens' labels, match if they're the same by this rule. Invisible characters (Unicode's default ignorable code points) are left out. Then any run of Unicode white space counts as one space, and none counts at either end. Case is ignored, and so is whether an accented letter was typed as one character or two. A match gets 409, with `name_taken` or `label_taken`.
+- A design's name, a label, an account's name or a customer is blank, and gets 400, if that rule leaves nothing of it. Each is stored and shown as it was typed, and can have up to 200 characters, counting invisible ones.
 - Nothing is renamed or deleted. When someone leaves, revoke their token, and their name stays in the history.
 - Tokens don't expire. Any manager can replace or revoke anyone's, except the admin's, which is the setting ADMIN_TOKEN.
 - `GET /healthz` says that the server is up, even if the database isn't.

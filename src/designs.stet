@@ -2,7 +2,6 @@
 import error
 import json { Json }
 import sql { Row }
-import unicode
 import server/db { Page, Tx }
 import server/http { Created, SignedIn }
 import server/row_ids { Id }
@@ -28,7 +27,7 @@ data NewDesign is Json { name: Name }
 fn add_design(manager: Manager, edit tx: Tx, new: NewDesign) -> Created<Design> {
   added = tx.execute_one<Design>("""
     insert into {access.designs_for_manager(manager)} (name, name_key)
-    values ({new.name}, {unicode.name_key(new.name)})
+    values ({new.name}, {names.key(new.name)})
     on conflict (name_key) do nothing returning *
     """)
   Created(added else fail error.conflict("A design already has that name.", code: "name_taken"))

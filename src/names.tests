@@ -194,6 +194,16 @@ const invisibles: [(u32, u32); 17] = [
   (0xe0000, 0xe0fff),
 ]
 
+test "inside a name, a character is left out or counts as a space only if Unicode says so" {
+  set_time_limit(120s)
+  for code in u32(0)..=0x10ffff {
+    char = Char.of(code) else continue
+    found = key("1{char}2")
+    expect (found == "12") == invisibles.any(((first, last)) => first <= code <= last)
+    expect (found == "1 2") == spaces.any(((first, last)) => first <= code <= last)
+  }
+}
+
 fn draw_char(ranges: [(u32, u32)]) -> Text {
   (first, last) = ranges[Sim.below(ranges.size)]
   char = Char.of(first + u32(Sim.below(last - first + 1))) else panic("no range has a surrogate")

@@ -2,7 +2,6 @@
 import error
 import json { Json }
 import sql { Row }
-import unicode
 import server/db { Page, Tx }
 import server/http { Created, SignedIn }
 import server/row_ids { Id }
@@ -83,7 +82,7 @@ data NewScreen is Json { label: Name }
 fn add_screen(manager: Manager, edit tx: Tx, new: NewScreen) -> Created<ScreenView> {
   id = tx.execute_one<Int>("""
     insert into {access.screens_for_manager(manager)} (label, label_key)
-    values ({new.label}, {unicode.name_key(new.label)})
+    values ({new.label}, {names.key(new.label)})
     on conflict (label_key) do nothing returning id
     """)
     else fail error.conflict("A screen already has that label.", code: "label_taken")
