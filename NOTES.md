@@ -14,6 +14,7 @@
 5. The queue says that a screen can be washed exactly when reclaiming it would be allowed, and names every order that holds one.
 6. Nobody sees or changes anything without a token, and only managers enter or close orders and set drying times.
 7. Once a token has been revoked or replaced, nothing more is saved with it, even by a request that had already begun.
+8. No design or screen is added whose name or label matches a stored one, however that one was spelled, even when two managers enter them at once.
 
 ## Other rules
 - Managers can move screens too, and a hold or a drying time stops them as it does a worker.
@@ -28,6 +29,7 @@
 - A screen that's both drying and held is `held` in the queue. Reclaiming it is refused as `still_drying`, with both `ready_at` and `held_by`.
 - Two designs' names, or two screens' labels, match if they're the same by this rule. Invisible characters (Unicode's default ignorable code points) are left out. Then any run of Unicode white space counts as one space, and none counts at either end. Case is ignored, and so is whether an accented letter was typed as one character or two. A match gets 409, with `name_taken` or `label_taken`.
 - A design's name, a label, an account's name or a customer is blank, and gets 400, if that rule leaves nothing of it. Each is stored and shown as it was typed, and can have up to 200 characters, counting invisible ones.
+- Twins and blank names that were stored earlier stay as they are, and keep working. Twins stay separate.
 - Nothing is renamed or deleted. When someone leaves, revoke their token, and their name stays in the history.
 - Tokens don't expire. Any manager can replace or revoke anyone's, except the admin's, which is the setting ADMIN_TOKEN.
 - `GET /healthz` says that the server is up, even if the database isn't.

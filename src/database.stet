@@ -224,5 +224,23 @@ pub Migrations is db.Schema {
           where design_id = new.design_id and id <> new.id and not is_reorder)
         """,
     ),
+
+    // `match_key` is a name's `names.key`, or null if the row's writer didn't give it one. It isn't
+    // unique, since earlier releases stored twins. A row that this release adds has the same key in
+    // its unique column too, where theirs have one that ignores only case and outer spaces.
+    db.step(
+      "add_design_match_key",
+      """
+        alter table design add column match_key text;
+        create index design_by_match_key on design (match_key)
+        """,
+    ),
+    db.step(
+      "add_screen_match_key",
+      """
+        alter table screen add column match_key text;
+        create index screen_by_match_key on screen (match_key)
+        """,
+    ),
   ]
 }

@@ -25,10 +25,14 @@ data NewDesign is Json { name: Name }
 
 // If a design could be entered twice, a reorder for one copy wouldn't hold the other's screens.
 fn add_design(manager: Manager, edit tx: Tx, new: NewDesign) -> Created<Design> {
+  taken = error.conflict("A design already has that name.", code: "name_taken")
+  if names.is_taken(edit tx, names.of_designs(), new.name) { fail taken }
+
+  key = names.key(new.name)
   added = tx.execute_one<Design>("""
-    insert into {access.designs_for_manager(manager)} (name, name_key)
-    values ({new.name}, {names.key(new.name)})
+    insert into {access.designs_for_manager(manager)} (name, name_key, match_key)
+    values ({new.name}, {key}, {key})
     on conflict (name_key) do nothing returning *
     """)
-  Created(added else fail error.conflict("A design already has that name.", code: "name_taken"))
+  Created(added else fail taken)
 }

@@ -1,5 +1,8 @@
 // The names that people type: designs' names, screens' labels, accounts' names and customers.
+import sql { Row }
 import unicode
+import server/db { Tx }
+import ./access
 
 pub type Name = Text
   where it.char_count() <= 200 and not key(it).is_empty(),
@@ -14,4 +17,20 @@ pub fn key(name: Str) -> Text {
   }
 
   unicode.name_key(unicode.words(visible).join(" "))
+}
+
+pub data Stored is Row { id: Int, name: Text, match_key: Text? }
+
+pub fn of_designs() -> sql.Rows<Stored> { "select id, name, match_key from {access.designs()}" }
+
+pub fn of_screens() -> sql.Rows<Stored> {
+  "select id, label as name, match_key from {access.screens()}"
+}
+
+// A row with no key could match anything, so its name is read. This doesn't see a row that's on its
+// way in, so an insert still needs its `on conflict`.
+pub fn is_taken(edit tx: Tx, stored: sql.Rows<Stored>, name: Str) -> Bool {
+  wanted = key(name)
+  tx.all<Text>("select name from {stored} where match_key = {wanted} or match_key is null")
+    .any(other => key(other) == wanted)
 }

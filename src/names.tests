@@ -4,6 +4,7 @@ import sql
 import tasks
 import unicode
 import server/scenarios { Reply, TestClient, wait }
+import server/test_db
 import ./shop {
   admin, given_design, given_screen, hire, order, stall_writes, with_server, with_upgraded_server,
 }
@@ -135,6 +136,18 @@ test "twins and blank names that were stored earlier keep working, and can't be 
       expect admin().get("/orders?design_id={i + 1}").int_at("items.size") == 2
       expect shop.move(admin(), i + 1, "coated").text_at("label") == name
     }
+  })
+}
+
+test "a name can't match one that a copy of the last release has stored since the upgrade" {
+  kind = each(Kind.all)
+  with_server(() => {
+    with db.Pool = db.new_pool(), db.Db = test_db.of_scene() {
+      _ = db.execute(db.unchecked(kind.old_insert("Spring\u{a0}Fair")))
+    }
+
+    expect kind.refuses("Spring Fair")
+    expect kind.add("Spring").status() == 201
   })
 }
 

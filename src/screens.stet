@@ -80,12 +80,16 @@ fn show_screen(_: SignedIn<Bearer>, edit tx: Tx, id: Int) -> ScreenView { find(e
 data NewScreen is Json { label: Name }
 
 fn add_screen(manager: Manager, edit tx: Tx, new: NewScreen) -> Created<ScreenView> {
+  taken = error.conflict("A screen already has that label.", code: "label_taken")
+  if names.is_taken(edit tx, names.of_screens(), new.label) { fail taken }
+
+  key = names.key(new.label)
   id = tx.execute_one<Int>("""
-    insert into {access.screens_for_manager(manager)} (label, label_key)
-    values ({new.label}, {names.key(new.label)})
+    insert into {access.screens_for_manager(manager)} (label, label_key, match_key)
+    values ({new.label}, {key}, {key})
     on conflict (label_key) do nothing returning id
     """)
-    else fail error.conflict("A screen already has that label.", code: "label_taken")
+    else fail taken
 
   Created(find(edit tx, id).view())
 }
