@@ -52,7 +52,7 @@ fn find_bearer(take hash: [u8; 32]) -> auth.LookupResult<Bearer> {
 }
 
 // The callers of the routes that write. Signing in comes before a request's body has arrived, so
-// these check the token again, in the transaction. Only they are given tables to write to.
+// these check the token again, in the transaction. A request needs one to get a table to write to.
 pub check Mover { by: SignedIn<Bearer> }
 pub check Manager { by: Staff<Bearer> }
 
@@ -139,6 +139,11 @@ pub fn designs() -> sql.Rows<Designs> { Designs.rows().read_only() }
 
 pub fn designs_for_manager(_: Manager) -> sql.Writable<Designs, sql.Everyone> { Designs.rows() }
 
+// For startup, which has no caller. package.stet lets only names.stet call this.
+pub fn designs_without_keys() -> sql.Writable<Designs, sql.Everyone> {
+  Designs.rows().where("match_key is null")
+}
+
 // Entering an order and reclaiming a screen take turns by this lock, which lasts until the commit.
 // It's `for update` so that another program's order takes its turn too, by its foreign key.
 // Returns none if there's no such design.
@@ -177,6 +182,11 @@ pub Screens is row_ids.Table {
 pub fn screens() -> sql.Rows<Screens> { Screens.rows().read_only() }
 
 pub fn screens_for_manager(_: Manager) -> sql.Writable<Screens, sql.Everyone> { Screens.rows() }
+
+// For startup, which has no caller. package.stet lets only names.stet call this.
+pub fn screens_without_keys() -> sql.Writable<Screens, sql.Everyone> {
+  Screens.rows().where("match_key is null")
+}
 
 // package.stet lets only moves.stet call this.
 pub fn screens_to_move(_: Mover) -> sql.Writable<Screens, sql.Everyone> { Screens.rows() }

@@ -15,6 +15,7 @@ import ./designs
 import ./drying
 import ./history
 import ./moves
+import ./names
 import ./orders
 import ./queue
 import ./screens
@@ -65,6 +66,7 @@ pub fn main() {
   // could instead save a move on what it had read before a manager's change was answered.
   var opened = db.open_from_settings(db.all_read_committed())
   opened.migrate<database.Migrations>()
+  with Db = opened { names.fill_keys() }
 
   cores.each(config.core_count(port), _ => {
     with Db = opened {

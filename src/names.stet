@@ -34,3 +34,28 @@ pub fn is_taken(edit tx: Tx, stored: sql.Rows<Stored>, name: Str) -> Bool {
   tx.all<Text>("select name from {stored} where match_key = {wanted} or match_key is null")
     .any(other => key(other) == wanted)
 }
+
+// Gives a key to each row that has none, so that `is_taken` needn't read them all. A migration
+// can't, since only this program can work one out.
+pub fn fill_keys() {
+  fill_keys_of(of_designs(), access.designs_without_keys())
+  fill_keys_of(of_screens(), access.screens_without_keys())
+}
+
+// Other copies may be serving, so each transaction holds only a few rows.
+fn fill_keys_of<T: sql.Named>(stored: sql.Rows<Stored>, keyless: sql.Writable<T, sql.Everyone>) {
+  var done = Int.min_value()
+  loop {
+    batch = db.all<Stored>(
+      "select * from {stored} where match_key is null and id > {done} order by id limit 500"
+    )
+    last = batch.last() else return
+    db.transaction(tx => {
+      for row in batch {
+        tx.execute("update {keyless} set match_key = {key(row.name)} where id = {row.id}")
+      }
+    })
+
+    done = last.id
+  }
+}

@@ -151,6 +151,22 @@ test "a name can't match one that a copy of the last release has stored since th
   })
 }
 
+test "startup gives every stored name its key, however many there are" {
+  set_time_limit(120s)
+  many: List<Sql> = [
+    "insert into design (name, name_key) select 'A  ' || n, 'a  ' || n from generate_series(1, 1001) n",
+    "insert into screen (label, label_key) select name, name_key from design",
+  ]
+
+  with_upgraded_server(many, () => {
+    expect test_db.rows("select id from design where match_key is distinct from 'a ' || id")
+      .is_empty()
+    expect test_db.rows("select id from screen where match_key is distinct from 'a ' || id")
+      .is_empty()
+    for kind in Kind.all { expect kind.refuses("a 1001") }
+  })
+}
+
 // Both are stalled after anything that they read, and before they write.
 test "of two managers who enter twins at once, one is refused" {
   kind = each(Kind.all)
