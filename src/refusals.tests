@@ -1,6 +1,8 @@
 // A bad request is told what's wrong with it, and saves nothing.
-import server/scenarios
-import ./shop { admin, given_screen, hire, with_server }
+import sql
+import server/scenarios { TestClient, anonymous, close, connect_to, served_routes, write_bytes }
+import server/test_db
+import ./shop { admin, given_design, given_screen, hire, reorder, with_server }
 
 with scenarios
 
@@ -38,5 +40,107 @@ test "a change of token that's too large gets 413, and the token still works" {
         expect ann.get("/me").status() == 200
       }
     }
+  })
+}
+
+// ## Every route, caller and way of sending a body
+
+// A request's headers about its body, what's sent of that, and the status that it deserves.
+data BadBody { headers: Text, sent: Text, status: Int }
+
+fn chunk(text: Str) -> Text { "{text.size.hex(1)}\r\n{text}\r\n" }
+
+const chunked: Str = "transfer-encoding: chunked"
+
+fn bad_bodies() -> List<BadBody> {
+  large = too_large("\{}")
+  sized = "content-length: {large.size}"
+  [
+    BadBody { headers: sized, sent: large, status: 413 },
+    BadBody { headers: "{sized}\r\nidempotency-key: k", sent: large, status: 413 },
+    BadBody { headers: "{sized}\r\nexpect: 100-continue", sent: "", status: 413 },
+    BadBody { headers: "content-length: 999999999999", sent: "", status: 413 },
+    BadBody { headers: chunked, sent: chunk(large) + chunk(""), status: 413 },
+    BadBody { headers: chunked, sent: "not a chunk\r\n", status: 400 },
+  ]
+}
+
+// Opens the connection "raw", and returns the start of a request for it.
+fn begin(by: TestClient, route: Str, headers: Str) -> Text {
+  connect_to("raw", scenarios.port)
+  own = by.headers.map(((name, value)) => "{name}: {value}\r\n").join("")
+  "{route} HTTP/1.1\r\nhost: 127.0.0.1\r\ncontent-type: application/json\r\n{own}{headers}\r\n\r\n"
+}
+
+// Sends the rest of it, and returns the reply's status.
+fn finish(rest: Str) -> Int? {
+  reply = write_bytes("raw", rest, 5s).bytes()
+  close("raw")
+  (try reply.split(' ').get(1)).to_int()
+}
+
+fn shop_rows() -> List<List<List<Text?>>> {
+  queries: List<Sql> = [
+    "select account::text from account order by id",
+    "select design::text from design order by id",
+    "select drying_time::text from drying_time order by stage",
+    "select screen::text from screen order by id",
+    "select stage_change::text from stage_change order by id",
+    "select customer_order::text from customer_order order by id",
+  ]
+
+  queries.map(query => test_db.rows(query))
+}
+
+// This asks the server for its routes, so it covers any that's added later.
+test "on every route, a body that can't be taken gets 401, 403 or its own status, in that order" {
+  set_time_limit(120s)
+  bad = bad_bodies()[each(0..bad_bodies().size)]
+  with_server(() => {
+    (ann, meg, gone) = (hire("ann"), hire("meg", "manager"), hire("gone", "manager"))
+    expect admin().delete("/accounts/4/token").status() == 204
+    design = given_design("Fun Run")
+    _ = (
+      given_screen("A1"),
+      given_screen("A2"),
+      reorder("Harriers", design),
+      reorder("Ace", design),
+    )
+    before = shop_rows()
+
+    routes = served_routes().filter(((_, pattern)) => pattern != "/healthz")
+    expect routes.size >= 20
+    for (method, pattern) in routes {
+      route = "{method} {pattern.replace(":id", "2").replace(":stage", "coated")}"
+      is_for_workers = if method == "GET" {
+        pattern != "/accounts"
+      } else {
+        pattern == "/screens/:id/moves"
+      }
+
+      deserved: List<(TestClient, Int)> = [
+        (admin(), bad.status),
+        (meg, bad.status),
+        (ann, if is_for_workers { bad.status } else { 403 }),
+        (gone, 401),
+        (anonymous(), 401),
+      ]
+      for (by, status) in deserved {
+        found = finish(begin(by, route, bad.headers) + bad.sent)
+        expect (by.name, route, found) == (by.name, route, some(status))
+      }
+    }
+
+    expect shop_rows() == before
+  })
+}
+
+test "a token that ends while too large a body is arriving gets 401" {
+  route = each("POST /designs", "POST /screens/1/moves", "POST /accounts/2/token")
+  with_server(() => {
+    meg = hire("meg", "manager")
+    expect write_bytes("raw", begin(meg, route, chunked) + chunk("\{}"), 1s).bytes().is_empty()
+    expect admin().delete("/accounts/2/token").status() == 204
+    expect finish(chunk(too_large("")) + chunk("")) == 401
   })
 }
