@@ -15,6 +15,7 @@
 6. Nobody sees or changes anything without a token, and only managers enter or close orders and set drying times.
 7. Once a token has been revoked or replaced, nothing more is saved with it, even by a request that had already begun.
 8. No design or screen is added whose name or label matches a stored one, however that one was spelled, even when two managers enter them at once.
+9. A bad request is never answered with 500, whoever sends it.
 
 ## Other rules
 - Managers can move screens too, and a hold or a drying time stops them as it does a worker.
@@ -32,5 +33,6 @@
 - Twins and blank names that were stored earlier stay as they are, and keep working. Twins stay separate.
 - Nothing is renamed or deleted. When someone leaves, revoke their token, and their name stays in the history.
 - Tokens don't expire. Any manager can replace or revoke anyone's, except the admin's, which is the setting ADMIN_TOKEN.
+- A body of over 65,536 bytes gets 413, and saves nothing. A missing or ended token gets 401 instead, and a worker on a manager's route 403.
 - `GET /healthz` says that the server is up, even if the database isn't.
 - Times are the database's, in UTC and whole milliseconds.

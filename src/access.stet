@@ -80,7 +80,8 @@ pub Issuer is verbs.Caller<Bearer> {
   checks = ["token"]
   fn admit(take by: Staff<Bearer>, _given: (), edit tx: Tx) -> Issuer {
     all = Accounts.whole().for_staff(by)
-    _ = row.required(tx.one<Int>("select id from {all} where id = {admin_id} for no key update"))
+    lock = lock_if_saving(edit tx)
+    _ = row.required(tx.one<Int>("select id from {all} where id = {admin_id} {lock}"))
     Issuer { manager: Manager.admit(by, (), edit tx) }
   }
 }
@@ -91,9 +92,19 @@ pub Issuer is verbs.Caller<Bearer> {
 pub fn hold_token(edit tx: Tx, caller: SignedIn<Bearer>) {
   hash = caller.id.token_hash else return
   own = Accounts.writable(caller.owner())
-  if tx.one<Int>("select id from {own} where token_hash = {hash} for no key update") is none {
+  lock = lock_if_saving(edit tx)
+  if tx.one<Int>("select id from {own} where token_hash = {hash} {lock}") is none {
     fail error.new(401, "That token has been revoked or replaced.", code: "token_ended")
   }
+}
+
+type RowLock {}
+
+// Before the library answers 413, it runs `admit` in a read-only transaction, to see if the caller
+// should be refused first. Postgres allows no row lock there, and nothing can be saved either.
+fn lock_if_saving(edit tx: Tx) -> sql.Fragment<RowLock> {
+  is_read_only = row.required(tx.one<Bool>("select current_setting('transaction_read_only')::bool"))
+  if is_read_only { "" } else { "for no key update" }
 }
 
 // ## Tables
