@@ -24,7 +24,13 @@ import ./screens
 claim never uses moves.save_move except [moves.move_screen]
 
 // No request writes until it holds its token, so none can save anything after that's revoked.
-claim before db.Db.write() inside http.run_route { access.hold_token returned _ }
+claim before db.Db.write() inside http.run_route, names.fill_keys {
+  access.hold_token returned _ or access.designs_without_keys returned _
+}
+
+// The only other writes are startup's, which no request can set off.
+claim never uses access.designs_without_keys except [names.fill_keys]
+claim before names.fill_keys() { http.serve never called }
 
 fn add_routes(edit router: http.Router<Bearer>) {
   // Every route but the health check needs a token, and a move is the only change that a worker
