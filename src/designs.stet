@@ -25,6 +25,8 @@ data NewDesign is Json { name: Name }
 
 // If a design could be entered twice, a reorder for one copy wouldn't hold the other's screens.
 fn add_design(manager: Manager, edit tx: Tx, new: NewDesign) -> Created<Design> {
+  claim before db.Db.write() { names.is_taken(_, _, new.name) returned false }
+
   taken = error.conflict("A design already has that name.", code: "name_taken")
   if names.is_taken(edit tx, names.of_designs(), new.name) { fail taken }
 

@@ -80,6 +80,8 @@ fn show_screen(_: SignedIn<Bearer>, edit tx: Tx, id: Int) -> ScreenView { find(e
 data NewScreen is Json { label: Name }
 
 fn add_screen(manager: Manager, edit tx: Tx, new: NewScreen) -> Created<ScreenView> {
+  claim before db.Db.write() { names.is_taken(_, _, new.label) returned false }
+
   taken = error.conflict("A screen already has that label.", code: "label_taken")
   if names.is_taken(edit tx, names.of_screens(), new.label) { fail taken }
 
