@@ -75,6 +75,22 @@ def race(number):
     return is_held
 
 
+def race_twins(number):
+    """Each copy is sent its own spelling of a name. Both are as long as a name can be."""
+    spellings = [f"{number:03} " + "👕" * 195 + "\u200b", f"{number:03}\u00a0 " + "👕" * 195]
+    start = threading.Barrier(2)
+
+    def add(copy, path, field):
+        start.wait()
+        status, reply = call(copy, "POST", path, {field: spellings[copy]})
+        return status, reply.get("code")
+
+    for path, field in (("/designs", "name"), ("/screens", "label")):
+        with ThreadPoolExecutor(2) as pool:
+            answers = sorted(pool.map(lambda copy: add(copy, path, field), (0, 1)))
+        assert answers == [(201, None), (409, f"{field}_taken")], answers
+
+
 def fill_and_read_queue(already_held):
     """Every screen is held by every reorder, and each customer's name is as long as it can be."""
     design = ok("POST", "/designs", {"name": "👕" * 200})["id"]
@@ -113,6 +129,8 @@ def main():
 
         held = sum(race(number) for number in range(RACES))
         print(f"The reorder came first in {held} of {RACES} races.")
+        for number in range(RACES):
+            race_twins(number)
         fill_and_read_queue(held)
     finally:
         for server in servers:
