@@ -1,10 +1,7 @@
 # Notes
 
 ## Open questions about the spec
-- **Does a design's first order hold its screens?** The spec only says that a reorder does, so a first order holds nothing. So that a repeat can't lose its screens by being entered the wrong way, every later order for a design counts as a reorder, whoever the customer is.
-- **Does a new drying time apply to screens that are already drying?** Here it does, so a manager can allow for a damp day or correct a slip. The time that a refusal gave can therefore change.
-- **What happens to a spoiled screen?** Stages can't be skipped, so one that was badly coated, or exposed with the wrong design, has to be recorded through to printed before it can be reclaimed. If it was being made for a reorder, it's then held, and can't be washed until that order is closed. A move that scraps a screen would solve both.
-- **Does a queue of several pages have to be from one moment?** Here each page is read afresh. If a screen's hold starts or ends between two pages, it can be on both or on neither, until the queue is read again. A reclaim is always checked anew. Sending the whole queue at once would avoid that.
+None.
 
 ## Rules that must always hold
 1. A screen is never reclaimed while a reorder for its design is pending, even one that was entered after the worker looked at the queue. A hold ends only when its reorder is fulfilled or canceled.
@@ -20,12 +17,16 @@
 ## Other rules
 - Managers can move screens too, and a hold or a drying time stops them as it does a worker.
 - Drying times start at 30 minutes for clean, an hour for coated, 30 minutes for exposed and none for printed. Each can be set from none up to 366 days.
+- A new drying time applies to screens that are already drying, so the time that a refusal gave can change.
+- A spoiled screen goes through the stages like any other, and can be held like any other. There's no way to scrap one.
 - A new screen is clean and dry, so it can be coated at once.
+- A first order holds nothing, and every later order for its design is a reorder, whoever the customer is.
 - A reorder holds every printed screen with its design. It doesn't stop a screen from being coated, exposed or printed.
 - Printing a reorder from a held screen isn't a move. The screen stays printed, and is held until a manager closes the reorder.
 - A reorder is accepted even if its design's screens have already been reclaimed.
 - A closed order stays closed. To undo that, enter a reorder.
 - Within each status, the queue lists the screen that was printed first at the top, and breaks a tie by id.
+- Each page of the queue is read afresh, and a reclaim is always checked anew.
 - Any refused move of a held screen has `held_by`, whatever its `code`.
 - A screen that's both drying and held is `held` in the queue. Reclaiming it is refused as `still_drying`, with both `ready_at` and `held_by`.
 - Two designs' names, or two screens' labels, match if they're the same by this rule. Invisible characters (Unicode's default ignorable code points) are left out. Then any run of Unicode white space counts as one space, and none counts at either end. Case is ignored, and so is whether an accented letter was typed as one character or two. A match gets 409, with `name_taken` or `label_taken`.

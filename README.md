@@ -4,7 +4,7 @@ An HTTP service on Postgres that tracks a print shop's mesh screens. It enforces
 
     clean → coated → exposed → printed → clean
 
-NOTES.md has the rules, and the decisions that the spec left open.
+NOTES.md has the rules, including those that the spec left open.
 
 ## Running it
 Postgres 14 or later has to be installed. This builds the server, and runs it at 127.0.0.1:8080 on a development database:
@@ -58,6 +58,8 @@ All but `GET /healthz` need a bearer token.
 A refused move gets 409, with the screen's `stage` and `next_stage`, and a `code`: `wrong_stage`, `still_drying` with `ready_at`, or `held` with `held_by`. If the database's clock is set back in the middle of a move, that can get a 409 with only an `error`, and can be tried again.
 
 A list has up to 100 `items`, or `?limit=`. If it has a `next`, pass that as `?after=` for the rest. To retry a write safely, send the same `Idempotency-Key` header each time. A retry of `POST /accounts/:id/token` is the exception, and makes another token.
+
+Each page of the queue is read afresh, so a screen whose hold starts or ends between two pages can be on both or on neither. If thousands of reorders hold a page's screens, use a smaller `limit`.
 
 ## What's proved, and what isn't
 **Proved,** from the stage, times and reorders that were read from the database:
