@@ -13,7 +13,7 @@ Postgres 14 or later has to be installed. This builds the server, and runs it at
     stet build
     sh kit/bin/with-database tmp/main &
 
-In production, build it with `stet release`, and set `ADMIN_TOKEN`, `DATABASE_URL`, and if you need them `HOST`, `PORT` and `HOSTS` (the names that it answers to). It creates its own tables, and several copies can share a database.
+In production, build it with `stet release`, and set `ADMIN_TOKEN`, `DATABASE_URL`, and if you need them `HOST`, `PORT` and `HOSTS` (the names that it answers to). It creates its own tables, and several copies can share a database. At startup it indexes any names that an earlier release stored, at a few thousand a second. A copy of that release still accepts look-alike names for as long as it runs.
 
 `ADMIN_TOKEN` signs in the first manager, who gives everyone else a token. Once the server is up:
 
@@ -57,6 +57,10 @@ All but `GET /healthz` need a bearer token.
 
 A refused move gets 409, with the screen's `stage` and `next_stage`, and a `code`: `wrong_stage`, `still_drying` with `ready_at`, or `held` with `held_by`. If the database's clock is set back in the middle of a move, that can get a 409 with only an `error`, and can be tried again.
 
+A design's name or a screen's label that matches a stored one gets 409, with `name_taken` or `label_taken`. Case, invisible characters, and the kind or number of spaces between words make no difference. Misspellings aren't caught, and nor are letters of other alphabets that look alike. Twins that were stored earlier stay separate designs, so **a reorder for one doesn't hold the other's screens.**
+
+A body of over 65,536 bytes gets 413.
+
 A list has up to 100 `items`, or `?limit=`. If it has a `next`, pass that as `?after=` for the rest. To retry a write safely, send the same `Idempotency-Key` header each time. A retry of `POST /accounts/:id/token` is the exception, and makes another token.
 
 Each page of the queue is read afresh, so a screen whose hold starts or ends between two pages can be on both or on neither. If thousands of reorders hold a page's screens, use a smaller `limit`.
@@ -71,6 +75,7 @@ Each page of the queue is read afresh, so a screen whose hold starts or ends bet
 - A reclaim asks for its design's lock before it reads the reorders, and an order asks for it before it's saved.
 - Every route but `GET /healthz` needs a token, and every route that writes, apart from a move, needs a manager's.
 - No request writes until it has asked for its token to be checked again and locked. The admin's is a setting, and is only checked as a request begins.
+- A design or a screen is only saved once the search for a matching name has come back empty. What matches, and that search, are only tested.
 
 The proofs stop at the SQL: they know which calls were made, but not what a statement finds, locks or writes. They say nothing of the reply to a request that fails, as with a 400, a 404, a lost connection or a commit that the database refuses.
 
@@ -81,12 +86,14 @@ The proofs stop at the SQL: they know which calls were made, but not what a stat
 - Each move adds one row to the history, with its stages, design and time. No other row is added, and none is changed or deleted. So a transaction can move a screen just once.
 - A new order is a reorder if its design already has a first order, or any order with a lower id. An order is never deleted, keeps its design and whether it's a reorder, and stays closed once it's closed.
 
-The database doesn't know who is writing. So plain SQL can still close an order, set a drying time, change a name or a label, or record a move as anyone's, and the tables' owner can drop the rules. It can shorten a screen's drying by dating a move from the start of a long transaction. If it gives a history row an id of its own that's too high, that screen's later moves get 500. Rows that were stored before a rule was added aren't checked again, and a screen whose history lacks its last move can be given that row.
+The database doesn't know who is writing. So plain SQL can still close an order, set a drying time, add a twin, change a name or a label, or record a move as anyone's, and the tables' owner can drop the rules. It can shorten a screen's drying by dating a move from the start of a long transaction. If it gives a history row an id of its own that's too high, that screen's later moves get 500. Rows that were stored before a rule was added aren't checked again, and a screen whose history lacks its last move can be given that row.
 
 **Only tested:**
 - The SQL, including which screens and reorders are found, what a move writes and the queue's order, and the JSON of everything but a refused move. Random sequences of actions are compared with a plain model of the shop: each move's reply, the screens, their histories, and the queue's order, statuses, times and holders.
 - That the database's rules refuse what's listed above, and accept a real move.
 - The locks that make a reclaim and a reorder take turns, even if another program enters the reorder. Each is stalled halfway while the other arrives, and two real copies of the server are raced.
+- Which names match or are blank. Every Unicode character is tried inside a name, and random spellings are entered beside those that an earlier release stored. Twins are also entered at once, by two managers and through two real copies.
+- That a bad request doesn't get 500. Every route but the health check is sent oversized and broken bodies by each kind of caller, and a search generates other requests.
 - Finding whose a token is, and their role, and that only managers list accounts. A read that's under way when its token is revoked can finish.
 - That nothing is saved with a token once it has been revoked or replaced, even by a request that began earlier.
 - That no token is stored or logged, that no reply depends on someone else's, and that a caller without one can't tell what the shop holds.
