@@ -162,6 +162,19 @@ pub fn lock_design(edit tx: Tx, id: Int) -> Int? {
   tx.one<Int>("select id from {Designs.rows()} where id = {id} for update")
 }
 
+pub type DesignColors {}
+
+DesignColors is tables.Shared {
+  name = "design_color"
+  fixed = ["design_id", "name"]
+}
+
+pub fn design_colors() -> sql.Rows<DesignColors> { DesignColors.rows().read_only() }
+
+pub fn design_colors_for_manager(_: Manager) -> sql.Writable<DesignColors, sql.Everyone> {
+  DesignColors.rows()
+}
+
 pub type DryingTimes {}
 
 DryingTimes is tables.Shared {

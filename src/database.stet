@@ -242,5 +242,17 @@ pub Migrations is db.Schema {
         create index screen_by_match_key on screen (match_key)
         """,
     ),
+
+    // A color's name is spelled as it was first typed, and `position` gives the printing order.
+    db.step(
+      "create_design_color",
+      """
+        create table design_color (
+          design_id bigint not null references design,
+          name text not null,
+          position bigint not null,
+          primary key (design_id, name))
+        """,
+    ),
   ]
 }

@@ -7,6 +7,7 @@ import server/http { Created, SignedIn }
 import server/row_ids { Id }
 import server/verbs { Verbs }
 import ./access { Bearer, Designs, Manager }
+import ./colors { Colors }
 import ./inputs { Paging }
 import ./names { Name }
 
@@ -15,13 +16,22 @@ pub fn add_routes(edit router: http.Router<Bearer>) {
   router.change("POST /designs", add_design)
 }
 
-data Design is Json, Row { id: Id<Designs>, name: Text }
+data Design is Json, Row { id: Id<Designs>, name: Text, colors: List<Text> }
 
-fn list_designs(_: SignedIn<Bearer>, paging: Paging) -> Page<Design> {
-  db.page<Design>(access.designs(), "id", paging.page())
+fn rows() -> sql.Rows<Design> {
+  """
+    select design.id, design.name, array(
+      select design_color.name from {access.design_colors()}
+      where design_color.design_id = design.id order by design_color.position) as colors
+    from {access.designs()}
+    """
 }
 
-data NewDesign is Json { name: Name }
+fn list_designs(_: SignedIn<Bearer>, paging: Paging) -> Page<Design> {
+  db.page<Design>(rows(), "id", paging.page())
+}
+
+data NewDesign is Json { name: Name, colors: Colors = [] }
 
 // If a design could be entered twice, a reorder for one copy wouldn't hold the other's screens.
 fn add_design(manager: Manager, edit tx: Tx, new: NewDesign) -> Created<Design> {
@@ -31,10 +41,13 @@ fn add_design(manager: Manager, edit tx: Tx, new: NewDesign) -> Created<Design> 
   if names.is_taken(edit tx, names.of_designs(), new.name) { fail taken }
 
   key = names.key(new.name)
-  added = tx.execute_one<Design>("""
+  id = tx.execute_one<Id<Designs>>("""
     insert into {access.designs_for_manager(manager)} (name, name_key, match_key)
     values ({new.name}, {key}, {key})
-    on conflict (name_key) do nothing returning *
+    on conflict (name_key) do nothing returning id
     """)
-  Created(added else fail taken)
+    else fail taken
+
+  colors.save(edit tx, manager, id.value, new.colors)
+  Created(Design { id, name: new.name, colors: new.colors })
 }

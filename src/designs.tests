@@ -8,7 +8,7 @@ test "managers add designs, and everyone can list them" {
     ann = hire("ann")
     _ = given_design("Fun Run")
     expect ann.post("/designs", `{"name":"Chess Club"}`).status() == 403
-    expect ann.get("/designs").json_at("items") == `[{"id":1,"name":"Fun Run"}]`
+    expect ann.get("/designs").json_at("items") == `[{"id":1,"name":"Fun Run","colors":[]}]`
   })
 }
 

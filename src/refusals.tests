@@ -83,6 +83,7 @@ fn shop_rows() -> List<List<List<Text?>>> {
   queries: List<Sql> = [
     "select account::text from account order by id",
     "select design::text from design order by id",
+    "select design_color::text from design_color order by design_id, position",
     "select drying_time::text from drying_time order by stage",
     "select screen::text from screen order by id",
     "select stage_change::text from stage_change order by id",
