@@ -156,6 +156,7 @@ pub fn designs_without_keys() -> sql.Writable<Designs, sql.Everyone> {
 }
 
 // Entering an order and reclaiming a screen take turns by this lock, which lasts until the commit.
+// So do changes to a design's colors and to its screens'. Lock a screen before its design.
 // It's `for update` so that another program's order takes its turn too, by its foreign key.
 // Returns none if there's no such design.
 pub fn lock_design(edit tx: Tx, id: Int) -> Int? {

@@ -1,5 +1,7 @@
 // A design's ink colors. It needs one screen for each.
+import error
 import server/db { Tx }
+import server/row
 import ./access { Manager }
 import ./names { Name }
 
@@ -9,6 +11,35 @@ pub type Colors = List<Name>
 
 fn has_twins(colors: [Name]) -> Bool {
   Set.of(colors.map(color => names.key(color))).size < colors.size
+}
+
+// Returns the color that matches `name`, in its own spelling.
+fn matching(colors: [Text], name: Str) -> Text? {
+  wanted = names.key(name)
+  colors.first_where(color => names.key(color) == wanted)
+}
+
+// Returns the color for a screen whose design has `colors`, given the one that was sent. It's none
+// only if the design has none.
+pub fn choose(colors: [Text], sent: Name?) -> Text? {
+  name = sent else {
+    error.check(colors.is_empty(), "The design has colors, so send one of them as color.")
+    return none
+  }
+
+  error.check_field("color", matching(colors, name), "isn't one of the design's colors")
+}
+
+pub fn list(edit tx: Tx, design_id: Int) -> List<Text> {
+  tx.all<Text>(
+    "select name from {access.design_colors()} where design_id = {design_id} order by position"
+  )
+}
+
+// Like `choose`, and keeps the design's colors from changing until the commit.
+pub fn lock_and_choose(edit tx: Tx, design_id: Int, sent: Name?) -> Text? {
+  _ = row.required(access.lock_design(edit tx, design_id))
+  choose(list(edit tx, design_id), sent)
 }
 
 pub fn save(edit tx: Tx, manager: Manager, design_id: Int, colors: [Text]) {

@@ -1,6 +1,9 @@
 import json
 import server/scenarios { Reply }
-import ./shop { admin, with_server }
+import ./shop {
+  admin, expose, given_coated, given_design, given_fun_run, given_screen, hire, history_colors,
+  move, skip_drying, with_server,
+}
 
 with scenarios
 
@@ -48,5 +51,49 @@ test "a color is shown as it was typed, even if it looks like SQL's own syntax" 
     colors: [Str; 5] = ["NULL", " Sky  Blue ", `{"a",b}`, `\'`, "👕"]
     expect add_design("Fun Run", colors).json_at("colors") == json.encode(colors)
     expect admin().get("/designs").json_at("items.0.colors") == json.encode(colors)
+  })
+}
+
+// ## Exposing
+
+test "a screen is exposed as one of its design's colors, and keeps it until it's reclaimed" {
+  with_server(() => {
+    skip_drying()
+    (ann, design, screen) = (hire("ann"), given_fun_run(), given_coated("A1"))
+    expect expose(ann, screen, design).status() == 400
+    expect expose(ann, screen, design, "Green").status() == 400
+    expect ann.get("/screens/{screen}").text_at("stage") == "coated"
+
+    exposed = expose(ann, screen, design, "RED ")
+    expect exposed.status() == 200 and exposed.text_at("color") == "Red"
+    expect ann.post("/screens/{screen}/moves", `{"to":"printed","color":"Red"}`).status() == 400
+    expect move(ann, screen, "printed").text_at("color") == "Red"
+    for list in ["/screens", "/reclaim-queue"] {
+      expect ann.get(list).text_at("items.0.color") == "Red"
+    }
+
+    expect move(ann, screen, "clean").json_at("color") == "null"
+    expect history_colors(screen) == ["null", `"Red"`, `"Red"`, `"Red"`]
+  })
+}
+
+test "a design without colors takes none, not even another design's" {
+  with_server(() => {
+    skip_drying()
+    (_, chess, screen) = (given_fun_run(), given_design("Chess Club"), given_coated("A1"))
+    for color in ["Red", ""] { expect expose(admin(), screen, chess, color).status() == 400 }
+    expect expose(admin(), screen, chess).json_at("color") == "null"
+  })
+}
+
+test "a bad color is refused before a wrong stage, a wet screen or one that isn't there" {
+  with_server(() => {
+    (design, clean, wet) = (given_fun_run(), given_screen("A1"), given_coated("A2"))
+    for (screen, status) in [(clean, 409), (wet, 409), (99, 404)] {
+      expect expose(admin(), screen, design, "Red").status() == status
+      expect expose(admin(), screen, design, "Green").status() == 400
+      expect expose(admin(), screen, design).status() == 400
+      expect admin().post("/screens/{screen}/moves", `{"to":"clean","color":"Red"}`).status() == 400
+    }
   })
 }

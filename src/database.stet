@@ -254,5 +254,28 @@ pub Migrations is db.Schema {
           primary key (design_id, name))
         """,
     ),
+
+    // The foreign key keeps a screen's color one of its design's, whichever of them is changed.
+    db.step(
+      "add_screen_color",
+      """
+        alter table screen add column color text,
+          add constraint color_is_its_designs foreign key (design_id, color) references design_color,
+          add constraint color_needs_stencil check (color is null or design_id is not null);
+        create index screen_by_color on screen (design_id, color)
+        """,
+    ),
+
+    // This has no foreign key, since the history outlasts a color that its design has dropped.
+    db.step("add_stage_change_color", "alter table stage_change add column color text"),
+    db_rules.on_update(
+      "move_records_color",
+      "screen",
+      """
+        new.stage = old.stage or (
+          select color is not distinct from coalesce(new.color, old.color)
+          from stage_change where screen_id = new.id order by id desc limit 1)
+        """,
+    ),
   ]
 }

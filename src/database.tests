@@ -5,8 +5,8 @@ import tasks
 import server/scenarios { move_clock, wait }
 import server/test_db
 import ./shop {
-  admin, expose, given_design, given_printed, given_screen, move, order, reorder, set_drying,
-  skip_drying, stall_writes, with_server, with_upgraded_server,
+  admin, expose, given_coated, given_design, given_fun_run, given_printed, given_screen, move,
+  order, reorder, set_drying, skip_drying, stall_writes, with_server, with_upgraded_server,
 }
 
 with scenarios
@@ -308,6 +308,58 @@ test "a held screen can't be swapped for a clean one with its id" {
       """
     expect not commits("screen_is_kept", [deleted])
     expect not commits("screen_keeps_its_id", [renumbered])
+  })
+}
+
+// Returns whether the constraint with this name refused the statements.
+fn breaks(constraint: Str, statements: [Sql]) -> Bool {
+  send(statements) catch e {
+    return e.cause == :constraint(constraint) or e.cause == :foreign_key(constraint)
+  }
+
+  false
+}
+
+test "a screen can't have a color that its design doesn't, whichever of them is changed" {
+  with_server(() => {
+    skip_drying()
+    (run, chess) = (given_fun_run(), given_design("Chess Club"))
+    _ = (given_printed("A1", run, "Red"), given_printed("A2", chess), given_screen("A3"))
+
+    strays: List<Sql> = [
+      "update screen set color = 'Green' where id = 1",
+      "update screen set color = 'Red' where id = 2",
+      "update design_color set name = 'Rose' where name = 'Red'",
+      "delete from design_color where name = 'Red'",
+    ]
+    for stray in strays { expect breaks("color_is_its_designs", [stray]) }
+    expect breaks("color_needs_stencil", ["update screen set color = 'Red' where id = 3"])
+    send(["update screen set color = 'Navy' where id = 1"])
+  })
+}
+
+fn colored_row(from: Str, to: Str, color: Str?) -> Sql {
+  """
+    insert into stage_change (screen_id, from_stage, to_stage, design_id, color, moved_by, moved_at)
+    values (1, {from}, {to}, 1, {color}, 1, now())
+    """
+}
+
+test "the history has to name the color that was printed or washed out" {
+  with_server(() => {
+    skip_drying()
+    _ = expose(admin(), given_coated("A1"), given_fun_run(), "Red")
+    wash: Sql =
+      "update screen set stage = 'clean', design_id = null, color = null, moved_at = now()"
+    moves: List<(Str, Str, Sql)> = [
+      ("exposed", "printed", bare_move("printed", 1)),
+      ("printed", "clean", wash),
+    ]
+    for (from, to, made) in moves {
+      expect not commits("move_records_color", [made, colored_row(from, to, none)])
+      expect not commits("move_records_color", [made, colored_row(from, to, "Navy")])
+      expect commits("move_records_color", [made, colored_row(from, to, "Red")])
+    }
   })
 }
 

@@ -18,6 +18,7 @@ data StageChange is Row {
   from_stage: Stage,
   to_stage: Stage,
   design_id: Int?,  // the design that was exposed, printed or washed out
+  color: Text?,     // the color that the screen had then
   moved_by: Int,
   moved_by_name: Text,
   moved_at: Moment,

@@ -6,7 +6,9 @@ import server/db { Tx }
 import server/http
 import server/verbs { Verbs }
 import ./access { Bearer, Mover }
+import ./colors
 import ./holds { Hold }
+import ./names { Name }
 import ./screens { Screen, ScreenView }
 import ./stages { Refusal, Stage }
 
@@ -15,7 +17,7 @@ pub fn add_routes(edit router: http.Router<Bearer>) {
 }
 
 // The caller names the stage, so two workers who make the same move don't move the screen twice.
-data Move is Json { to: Stage, design_id: Int? = none }
+data Move is Json { to: Stage, design_id: Int? = none, color: Name? = none }
 
 type Outcome = moved(ScreenView) | refused(Refused)
 
@@ -70,7 +72,7 @@ spec fn is_right_reply(reply: Outcome, screen: Screen, holders: [Hold], to: Stag
 fn move_screen(mover: Mover, edit tx: Tx, id: Int, move: Move) -> Outcome {
   // What's saved is the move that was asked for, and only if the rules allow it for the screen and
   // the reorders that were read under their locks.
-  claim before save_move(_, _, saved_screen, saved_move) {
+  claim before save_move(_, _, saved_screen, saved_move, _) {
     saved_move == move
       and (any lock_screen(_, _, locked_id) returned locked {
         locked_id == id and locked == saved_screen
@@ -108,7 +110,8 @@ fn move_screen(mover: Mover, edit tx: Tx, id: Int, move: Move) -> Outcome {
     return :refused(explain(refusal, screen, held_by))
   }
 
-  save_move(edit tx, mover, screen, move)
+  color = lock_color(edit tx, screen, move)
+  save_move(edit tx, mover, screen, move, color)
   :moved(screens.find(edit tx, id).view())
 }
 
@@ -117,9 +120,11 @@ fn check_design(edit tx: Tx, move: Move) {
     (move.design_id is not none) == (move.to == :exposed),
     "Send a design_id to expose a screen, and with no other move.",
   )
+  error.check(move.color is none or move.to == :exposed, "Only send a color to expose a screen.")
   if move.design_id is some(design_id) {
     found = tx.one<Int>("select id from {access.designs()} where id = {design_id}")
     _ = error.check_field("design_id", found, "isn't a design's id")
+    _ = colors.choose(colors.list(edit tx, design_id), move.color)
   }
 }
 
@@ -150,21 +155,32 @@ fn lock_holds(edit tx: Tx, screen: Screen) -> List<Hold> {
   holds.lock_and_list(edit tx, screen.design_id else panic("a printed screen has a design"))
 }
 
-fn save_move(edit tx: Tx, mover: Mover, screen: Screen, move: Move) {
+// Returns the color that's exposed, printed or washed out. An exposure's is checked again, under
+// its design's lock. That waits until the move is allowed, since a refused one may hold another
+// design's lock, and two of those could deadlock.
+fn lock_color(edit tx: Tx, screen: Screen, move: Move) -> Text? {
+  design_id = move.design_id else return screen.color
+  colors.lock_and_choose(edit tx, design_id, move.color)
+}
+
+fn save_move(edit tx: Tx, mover: Mover, screen: Screen, move: Move, color: Text?) {
   design_id = match move.to {
     :exposed => move.design_id
     :printed => screen.design_id
     :clean | :coated => none
   }
 
+  kept_color = if design_id is none { none } else { color }
   tx.must_change("""
     update {access.screens_to_move(mover)}
-    set stage = {move.to}, design_id = {design_id}, moved_at = {screen.now}
+    set stage = {move.to}, design_id = {design_id}, color = {kept_color}, moved_at = {screen.now}
     where id = {screen.id}
     """)
   tx.execute("""
-    insert into {access.own_stage_changes(mover)} (screen_id, from_stage, to_stage, design_id, moved_at)
-    values ({screen.id}, {screen.condition.stage}, {move.to}, {design_id else screen.design_id}, {screen.now})
+    insert into {access.own_stage_changes(mover)}
+      (screen_id, from_stage, to_stage, design_id, color, moved_at)
+    values ({screen.id}, {screen.condition.stage}, {move.to}, {design_id else screen.design_id},
+      {color}, {screen.now})
     """)
 }
 

@@ -18,6 +18,7 @@ data Printed is Row {
   label: Text,
   design_id: Int,
   design_name: Text,
+  color: Text?,
   condition: Condition,
   now: Moment,
   is_held: Bool,
@@ -26,7 +27,7 @@ data Printed is Row {
 
 fn printed_screens() -> sql.Rows<Printed> {
   """
-    select screen.id, screen.label, screen.design_id, design.name as design_name,
+    select screen.id, screen.label, screen.design_id, design.name as design_name, screen.color,
       screen.stage, screen.moved_at, drying_time.seconds as drying_seconds,
       date_trunc('milliseconds', statement_timestamp()) as now,
       screen.design_id in (select customer_order.design_id from {holds.pending_reorders()}) as is_held,
@@ -46,6 +47,7 @@ data Entry {
   label: Text,
   design_id: Int,
   design_name: Text,
+  color: Text?,
   status: WashStatus,
   ready_at: Moment?,  // It's none once the screen is dry.
   held_by: List<Hold>,
@@ -76,6 +78,7 @@ fn Printed.entry(self) -> Entry {
     label: @label,
     design_id: @design_id,
     design_name: @design_name,
+    color: @color,
     status: stages.wash_status(@condition, not @held_by.value.is_empty(), @now),
     ready_at: @condition.drying_until(@now),
     held_by: @held_by.value,

@@ -22,6 +22,7 @@ pub data Screen is Row {
   id: Id<Screens>,
   label: Text,
   design_id: Int?,
+  color: Text?,
   condition: Condition,
   now: Moment,
 }
@@ -43,6 +44,7 @@ pub data ScreenView {
   label: Text,
   stage: Stage,
   design_id: Int?,
+  color: Text?,
   moved_at: Moment?,
   ready_at: Moment?,  // It's none once the screen is dry.
 }
@@ -61,6 +63,7 @@ pub fn Screen.view(self) -> ScreenView {
     label: @label,
     stage: @condition.stage,
     design_id: @design_id,
+    color: @color,
     moved_at: @condition.moved_at,
     ready_at: @condition.drying_until(@now),
   }

@@ -45,6 +45,10 @@ pub fn given_design(name: Str) -> Int {
   admin().post("/designs", json.object().put("name", name).finish()).int_at("id")
 }
 
+pub fn given_fun_run() -> Int {
+  admin().post("/designs", `{"name":"Fun Run","colors":["White","Red","Navy"]}`).int_at("id")
+}
+
 pub fn given_screen(label: Str) -> Int {
   admin().post("/screens", json.object().put("label", label).finish()).int_at("id")
 }
@@ -62,11 +66,10 @@ pub fn move(by: TestClient, screen: Int, to: Str) -> Reply {
   by.post("/screens/{screen}/moves", json.object().put("to", to).finish())
 }
 
-pub fn expose(by: TestClient, screen: Int, design: Int) -> Reply {
-  by.post(
-    "/screens/{screen}/moves",
-    json.object().put("to", "exposed").put("design_id", design).finish(),
-  )
+pub fn expose(by: TestClient, screen: Int, design: Int, color: Str? = none) -> Reply {
+  var body = json.object().put("to", "exposed").put("design_id", design)
+  if color is some(name) { body = body.put("color", name) }
+  by.post("/screens/{screen}/moves", body.finish())
 }
 
 pub fn order(customer: Str, design: Int) -> Reply {
@@ -78,13 +81,27 @@ pub fn reorder(customer: Str, design: Int) -> Reply {
   admin().post("/orders", body.finish())
 }
 
-// Call `skip_drying` first.
-pub fn given_printed(label: Str, design: Int) -> Int {
+pub fn given_coated(label: Str) -> Int {
   screen = given_screen(label)
-  _ = move(admin(), screen, "coated")
-  _ = expose(admin(), screen, design)
+  expect move(admin(), screen, "coated").status() == 200
+  screen
+}
+
+// Call `skip_drying` first.
+pub fn given_printed(label: Str, design: Int, color: Str? = none) -> Int {
+  screen = given_coated(label)
+  _ = expose(admin(), screen, design, color)
   expect move(admin(), screen, "printed").status() == 200
   screen
+}
+
+// The JSON of one field of each item in a list.
+pub fn column(reply: Reply, list: Str, field: Str) -> List<Text> {
+  List.filled_by(reply.int_at("{list}.size"), i => reply.json_at("{list}.{i}.{field}"))
+}
+
+pub fn history_colors(screen: Int) -> List<Text> {
+  column(admin().get("/screens/{screen}/history"), "items", "color")
 }
 
 // For two seconds, a request that writes to the locked table stalls there, after its checks.
