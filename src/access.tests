@@ -6,8 +6,8 @@ import server/scenarios { anonymous, wait }
 import server/test_db
 import server/two_worlds
 import ./shop {
-  admin, expose, given_design, given_printed, given_screen, hire, move, order, reorder, skip_drying,
-  stall_writes, with_server,
+  admin, expose, given_design, given_printed, given_screen, hire, move, order, reorder, set_colors,
+  skip_drying, stall_writes, with_server,
 }
 
 with scenarios
@@ -19,7 +19,8 @@ fn set_up_crew(name: Str) -> Customer {
   design = given_design("{name} design")
   _ = (given_printed("{name} 1", design), move(worker, given_screen("{name} 2"), "coated"))
   _ = (order("{name} club", design), reorder("{name} club", design))
-  _ = given_printed("{name} 3", design)
+  _ = set_colors(design, ["{name} red", "{name} navy"], manager)
+  _ = given_printed("{name} 3", design, "{name} red")
   _ = worker.get("/reclaim-queue?after={worker.get("/reclaim-queue?limit=1").text_at("next")}")
 
   Customer {
@@ -31,6 +32,7 @@ fn set_up_crew(name: Str) -> Customer {
     ],
     never_changes: [
       ([worker], "select customer_order::text from customer_order"),
+      ([worker], "select * from design_color"),
       ([worker], "select * from drying_time"),
       ([worker], "select id, name, role, token_hash::text from account"),
     ],
@@ -88,11 +90,12 @@ test "nothing that a worker or a manager is sent depends on someone else's token
   })
 }
 
-const writes: [(Str, Str, Str); 10] = [
+const writes: [(Str, Str, Str); 11] = [
   ("POST", "/accounts", `{"name":"spare","role":"manager"}`),
   ("POST", "/accounts/2/token", `{}`),
   ("DELETE", "/accounts/2/token", `{}`),
   ("POST", "/designs", `{"name":"Chess Club"}`),
+  ("PUT", "/designs/1/colors", `{"colors":["Red"]}`),
   ("PUT", "/drying-times/coated", `{"seconds":1}`),
   ("POST", "/screens", `{"label":"A2"}`),
   ("POST", "/screens/1/moves", `{"to":"coated"}`),

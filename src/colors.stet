@@ -30,6 +30,11 @@ pub fn choose(colors: [Text], sent: Name?) -> Text? {
   error.check_field("color", matching(colors, name), "isn't one of the design's colors")
 }
 
+// Returns the colors that are wanted, with any that's already stored in its stored spelling.
+fn respell(wanted: Colors, stored: [Text]) -> List<Text> {
+  wanted.map(name => matching(stored, name) else name)
+}
+
 pub fn list(edit tx: Tx, design_id: Int) -> List<Text> {
   tx.all<Text>(
     "select name from {access.design_colors()} where design_id = {design_id} order by position"
@@ -42,11 +47,37 @@ pub fn lock_and_choose(edit tx: Tx, design_id: Int, sent: Name?) -> Text? {
   choose(list(edit tx, design_id), sent)
 }
 
+// Fails with 404 if there's no such design.
+pub fn replace_all(edit tx: Tx, manager: Manager, design_id: Int, wanted: Colors) {
+  _ = error.found(access.lock_design(edit tx, design_id))
+  stored = list(edit tx, design_id)
+  kept = respell(wanted, stored)
+  dropped = stored.filter(color => not kept.has(color))
+  if is_any_in_use(edit tx, design_id, dropped) {
+    fail error.conflict("A screen has a color that was left out.", code: "color_in_use")
+  }
+
+  tx.execute("""
+    delete from {access.design_colors_for_manager(manager)}
+    where design_id = {design_id} and name = any({dropped})
+    """)
+  save(edit tx, manager, design_id, kept)
+}
+
+fn is_any_in_use(edit tx: Tx, design_id: Int, colors: [Text]) -> Bool {
+  tx.one<Int>("""
+    select id from {access.screens()} where design_id = {design_id} and color = any({colors}) limit 1
+    """)
+    is not none
+}
+
+// Adds the colors that the design lacks, and puts them all in this order.
 pub fn save(edit tx: Tx, manager: Manager, design_id: Int, colors: [Text]) {
   for position, name in colors {
     tx.execute("""
       insert into {access.design_colors_for_manager(manager)} (design_id, name, position)
       values ({design_id}, {name}, {position})
+      on conflict (design_id, name) do update set position = excluded.position
       """)
   }
 }

@@ -1,8 +1,9 @@
 import json
-import server/scenarios { Reply }
+import tasks
+import server/scenarios { Reply, wait }
 import ./shop {
   admin, expose, given_coated, given_design, given_fun_run, given_screen, hire, history_colors,
-  move, skip_drying, with_server,
+  move, given_printed, set_colors, skip_drying, stall_writes, with_server,
 }
 
 with scenarios
@@ -51,6 +52,7 @@ test "a color is shown as it was typed, even if it looks like SQL's own syntax" 
     colors: [Str; 5] = ["NULL", " Sky  Blue ", `{"a",b}`, `\'`, "👕"]
     expect add_design("Fun Run", colors).json_at("colors") == json.encode(colors)
     expect admin().get("/designs").json_at("items.0.colors") == json.encode(colors)
+    expect set_colors(1, []).json_at("colors") == "[]"
   })
 }
 
@@ -95,5 +97,119 @@ test "a bad color is refused before a wrong stage, a wet screen or one that isn'
       expect expose(admin(), screen, design).status() == 400
       expect admin().post("/screens/{screen}/moves", `{"to":"clean","color":"Red"}`).status() == 400
     }
+  })
+}
+
+// ## Replacing a design's colors
+
+fn stored_colors() -> Text { admin().get("/designs").json_at("items.0.colors") }
+
+test "only a manager replaces a design's colors, which are checked as a new design's are" {
+  with_server(() => {
+    (design, other) = (given_fun_run(), add_design("Chess Club", ["White"]))
+    expect set_colors(design, ["Gold"], hire("ann")).status() == 403
+    expect set_colors(99, ["Gold"]).status() == 404
+    for colors in bad_lists() {
+      expect set_colors(design, colors.map(color => color[..])).status() == 400
+    }
+
+    for body in ["\{}", `{"colors":null}`] {
+      expect admin().put("/designs/{design}/colors", body).status() == 400
+    }
+
+    expect stored_colors() == `["White","Red","Navy"]`
+    expect set_colors(design, ["navy", "Gold", " RED"]).body
+      == `{"id":1,"name":"Fun Run","colors":["Navy","Gold","Red"]}`
+    expect stored_colors() == `["Navy","Gold","Red"]`
+    expect admin().get("/designs").json_at("items.1") == other.body
+  })
+}
+
+test "a color can't be left out until its screen has been reclaimed" {
+  with_server(() => {
+    skip_drying()
+    design = given_fun_run()
+    screen = given_printed("A1", design, "Red")
+    for refused in [set_colors(design, ["White", "Navy"]), set_colors(design, [])] {
+      expect refused.status() == 409 and refused.text_at("code") == "color_in_use"
+    }
+
+    expect stored_colors() == `["White","Red","Navy"]`
+    expect set_colors(design, ["Gold", "RED"]).json_at("colors") == `["Gold","Red"]`
+
+    _ = move(admin(), screen, "clean")
+    expect set_colors(design, []).json_at("colors") == "[]"
+    expect set_colors(design, ["RED"]).json_at("colors") == `["RED"]`
+    expect history_colors(screen) == ["null", `"Red"`, `"Red"`, `"Red"`]
+  })
+}
+
+test "neither a screen with no color nor another design's keeps a color in use" {
+  with_server(() => {
+    skip_drying()
+    (run, chess) = (given_fun_run(), given_design("Chess Club"))
+    (_, early) = (given_printed("A1", run, "Red"), given_printed("A2", chess))
+    expect set_colors(chess, ["Red"]).status() == 200
+    expect admin().get("/screens/{early}").json_at("color") == "null"
+    expect set_colors(chess, []).status() == 200
+  })
+}
+
+// Whichever is first is stalled after its checks, and the other arrives meanwhile.
+fn race(is_first: Bool, one: fn() -> Reply, other: fn() -> Reply) -> (Int, Int) {
+  (_, one_reply, other_reply) = tasks.all(
+    () => stall_writes("lock table design_color, screen in share mode"),
+    () => {
+      wait(if is_first { 500ms } else { 1s })
+      one()
+    },
+    () => {
+      wait(750ms)
+      other()
+    },
+  )
+
+  (one_reply.status(), other_reply.status())
+}
+
+test "of an exposure and a change that leaves out its color, the later is refused" {
+  is_manager_first = each(true, false)
+  with_server(() => {
+    skip_drying()
+    (ann, design, screen) = (hire("ann"), given_fun_run(), given_coated("A1"))
+    _ = set_colors(design, ["Gold", "Teal"])
+    statuses = race(
+      is_manager_first,
+      () => set_colors(design, ["Gold"]),
+      () => expose(ann, screen, design, "Teal"),
+    )
+
+    expect (statuses, stored_colors(), ann.get("/screens/{screen}").json_at("color"))
+      == if is_manager_first {
+        ((200, 400), `["Gold"]`, "null")
+      } else {
+        ((409, 200), `["Gold","Teal"]`, `"Teal"`)
+      }
+  })
+}
+
+test "an exposure with no color is refused if it arrives as the design is given its first" {
+  with_server(() => {
+    skip_drying()
+    (design, screen) = (given_design("Fun Run"), given_coated("A1"))
+    expect race(true, () => set_colors(design, ["Gold"]), () => expose(admin(), screen, design))
+      == (200, 400)
+  })
+}
+
+test "of two managers who replace the colors at once, the later one's list stands" {
+  with_server(() => {
+    design = given_fun_run()
+    expect race(
+      true,
+      () => set_colors(design, ["Gold", "Teal"]),
+      () => set_colors(design, ["Red", "GOLD"]),
+    ) == (200, 200)
+    expect stored_colors() == `["Red","Gold"]`
   })
 }

@@ -14,6 +14,7 @@ import ./names { Name }
 pub fn add_routes(edit router: http.Router<Bearer>) {
   router.read("GET /designs", list_designs)
   router.change("POST /designs", add_design)
+  router.change("PUT /designs/:id/colors", set_colors)
 }
 
 data Design is Json, Row { id: Id<Designs>, name: Text, colors: List<Text> }
@@ -50,4 +51,11 @@ fn add_design(manager: Manager, edit tx: Tx, new: NewDesign) -> Created<Design> 
 
   colors.save(edit tx, manager, id.value, new.colors)
   Created(Design { id, name: new.name, colors: new.colors })
+}
+
+data NewColors is Json { colors: Colors }
+
+fn set_colors(manager: Manager, edit tx: Tx, id: Int, new: NewColors) -> Design {
+  colors.replace_all(edit tx, manager, id, new.colors)
+  error.found(tx.find<Design>(rows(), id))
 }

@@ -49,6 +49,10 @@ pub fn given_fun_run() -> Int {
   admin().post("/designs", `{"name":"Fun Run","colors":["White","Red","Navy"]}`).int_at("id")
 }
 
+pub fn set_colors(design: Int, colors: [Str], by: TestClient = admin()) -> Reply {
+  by.put("/designs/{design}/colors", json.object().put("colors", colors).finish())
+}
+
 pub fn given_screen(label: Str) -> Int {
   admin().post("/screens", json.object().put("label", label).finish()).int_at("id")
 }
