@@ -6,8 +6,8 @@ import server/scenarios { anonymous, wait }
 import server/test_db
 import server/two_worlds
 import ./shop {
-  admin, expose, given_design, given_printed, given_screen, hire, move, order, reorder, set_colors,
-  skip_drying, stall_writes, with_server,
+  admin, expose, given_design, given_fun_run, given_printed, given_screen, hire, move, order,
+  reorder, set_color, set_colors, skip_drying, stall_writes, with_server,
 }
 
 with scenarios
@@ -20,7 +20,7 @@ fn set_up_crew(name: Str) -> Customer {
   _ = (given_printed("{name} 1", design), move(worker, given_screen("{name} 2"), "coated"))
   _ = (order("{name} club", design), reorder("{name} club", design))
   _ = set_colors(design, ["{name} red", "{name} navy"], manager)
-  _ = given_printed("{name} 3", design, "{name} red")
+  _ = set_color(given_printed("{name} 3", design, "{name} red"), "{name} navy", manager)
   _ = worker.get("/reclaim-queue?after={worker.get("/reclaim-queue?limit=1").text_at("next")}")
 
   Customer {
@@ -90,15 +90,16 @@ test "nothing that a worker or a manager is sent depends on someone else's token
   })
 }
 
-const writes: [(Str, Str, Str); 11] = [
+const writes: [(Str, Str, Str); 12] = [
   ("POST", "/accounts", `{"name":"spare","role":"manager"}`),
   ("POST", "/accounts/2/token", `{}`),
   ("DELETE", "/accounts/2/token", `{}`),
   ("POST", "/designs", `{"name":"Chess Club"}`),
-  ("PUT", "/designs/1/colors", `{"colors":["Red"]}`),
+  ("PUT", "/designs/1/colors", `{"colors":["Red","Gold"]}`),
   ("PUT", "/drying-times/coated", `{"seconds":1}`),
-  ("POST", "/screens", `{"label":"A2"}`),
+  ("POST", "/screens", `{"label":"A3"}`),
   ("POST", "/screens/1/moves", `{"to":"coated"}`),
+  ("PUT", "/screens/2/color", `{"color":"Navy"}`),
   ("POST", "/orders", `{"customer":"Striders","design_id":1}`),
   ("POST", "/orders/1/fulfill", `{}`),
   ("POST", "/orders/1/cancel", `{}`),
@@ -110,7 +111,9 @@ test "no write is saved once its token has been revoked or replaced, even if it 
   ending = each("DELETE", "POST")
   with_server(() => {
     (ann, meg) = (hire("ann"), hire("meg", "manager"))
-    _ = (given_screen("A1"), reorder("Harriers", given_design("Fun Run")))
+    skip_drying()
+    design = given_fun_run()
+    _ = (given_screen("A1"), given_printed("A2", design, "Red"), reorder("Harriers", design))
     lists = ["/accounts", "/designs", "/drying-times", "/screens", "/orders"]
     before = lists.map(list => admin().get(list).body)
 

@@ -1,9 +1,8 @@
 import json
-import tasks
-import server/scenarios { Reply, wait }
+import server/scenarios { Reply }
 import ./shop {
   admin, expose, given_coated, given_design, given_fun_run, given_screen, hire, history_colors,
-  move, given_printed, set_colors, skip_drying, stall_writes, with_server,
+  move, given_printed, set_colors, skip_drying, race, with_server,
 }
 
 with scenarios
@@ -153,23 +152,6 @@ test "neither a screen with no color nor another design's keeps a color in use" 
     expect admin().get("/screens/{early}").json_at("color") == "null"
     expect set_colors(chess, []).status() == 200
   })
-}
-
-// Whichever is first is stalled after its checks, and the other arrives meanwhile.
-fn race(is_first: Bool, one: fn() -> Reply, other: fn() -> Reply) -> (Int, Int) {
-  (_, one_reply, other_reply) = tasks.all(
-    () => stall_writes("lock table design_color, screen in share mode"),
-    () => {
-      wait(if is_first { 500ms } else { 1s })
-      one()
-    },
-    () => {
-      wait(750ms)
-      other()
-    },
-  )
-
-  (one_reply.status(), other_reply.status())
 }
 
 test "of an exposure and a change that leaves out its color, the later is refused" {

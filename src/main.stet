@@ -19,6 +19,7 @@ import ./names
 import ./orders
 import ./queue
 import ./screens
+import ./stencils
 
 // No route saves a move without the checks that `move_screen` makes.
 claim never uses moves.save_move except [moves.move_screen]
@@ -47,6 +48,7 @@ fn add_routes(edit router: http.Router<Bearer>) {
   drying.add_routes(edit router)
   screens.add_routes(edit router)
   moves.add_routes(edit router)
+  stencils.add_routes(edit router)
   history.add_routes(edit router)
   orders.add_routes(edit router)
   queue.add_routes(edit router)

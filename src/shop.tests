@@ -2,6 +2,7 @@
 // network and clock.
 import json
 import sql
+import tasks
 import server/db { Schema }
 import server/scenarios { Reply, TestClient, as_user, wait }
 import server/test_db
@@ -51,6 +52,10 @@ pub fn given_fun_run() -> Int {
 
 pub fn set_colors(design: Int, colors: [Str], by: TestClient = admin()) -> Reply {
   by.put("/designs/{design}/colors", json.object().put("colors", colors).finish())
+}
+
+pub fn set_color(screen: Int, color: Str, by: TestClient = admin()) -> Reply {
+  by.put("/screens/{screen}/color", json.object().put("color", color).finish())
 }
 
 pub fn given_screen(label: Str) -> Int {
@@ -116,4 +121,22 @@ pub fn stall_writes(lock: Sql) {
       wait(2s)
     })
   }
+}
+
+// Returns the statuses of two requests that write colors or screens. `is_first` says whether `one`
+// is sent first. The earlier is stalled after its checks, and the later arrives meanwhile.
+pub fn race(is_first: Bool, one: fn() -> Reply, other: fn() -> Reply) -> (Int, Int) {
+  (_, one_reply, other_reply) = tasks.all(
+    () => stall_writes("lock table design_color, screen in share mode"),
+    () => {
+      wait(if is_first { 500ms } else { 1s })
+      one()
+    },
+    () => {
+      wait(750ms)
+      other()
+    },
+  )
+
+  (one_reply.status(), other_reply.status())
 }

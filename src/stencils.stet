@@ -1,0 +1,35 @@
+// Correcting what's known of an exposed or printed screen's stencil. Nothing here is a move, so
+// neither a drying time nor a hold stops it, and it isn't in the history.
+import error
+import json { Json }
+import sql
+import server/db { Tx }
+import server/http
+import server/verbs { Verbs }
+import ./access { Bearer, Manager, Screens }
+import ./colors
+import ./names { Name }
+import ./screens { ScreenView }
+
+pub fn add_routes(edit router: http.Router<Bearer>) {
+  router.change("PUT /screens/:id/color", correct_color)
+}
+
+data NewColor is Json { color: Name? }
+
+fn correct_color(manager: Manager, edit tx: Tx, id: Int, new: NewColor) -> ScreenView {
+  all = access.screens_for_manager(manager)
+  design_id = lock_stencil(edit tx, all, id)
+  color = colors.lock_and_choose(edit tx, design_id, new.color)
+  tx.must_change("update {all} set color = {color} where id = {id}")
+  screens.find(edit tx, id).view()
+}
+
+data Stencil is sql.Row { id: Int, design_id: Int? }
+
+// Keeps the screen from moving until the commit, and returns its design's id. It has one exactly
+// while it's exposed or printed.
+fn lock_stencil(edit tx: Tx, all: sql.Writable<Screens, sql.Everyone>, id: Int) -> Int {
+  error.found(tx.find_for_update<Stencil>(all, id)).design_id
+    else fail error.conflict("The screen isn't exposed or printed.", code: "no_stencil")
+}

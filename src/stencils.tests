@@ -1,0 +1,100 @@
+import server/scenarios
+import ./shop {
+  admin, expose, given_coated, given_design, given_fun_run, given_printed, given_screen, hire,
+  history_colors, move, race, reorder, set_color, set_colors, set_drying, skip_drying, with_server,
+}
+
+with scenarios
+
+// ## A screen's color
+
+test "only a manager corrects a screen's color, and the history keeps the one that it had" {
+  with_server(() => {
+    skip_drying()
+    design = given_fun_run()
+    screen = given_printed("A1", design, "Red")
+    expect set_colors(design, ["Gold", "RED"]).status() == 200
+    expect set_color(screen, "Gold", hire("ann")).status() == 403
+
+    expect set_color(screen, " gold").text_at("color") == "Gold"
+    expect set_colors(design, ["Gold"]).status() == 200
+    expect move(admin(), screen, "clean").status() == 200
+    expect history_colors(screen) == ["null", `"Red"`, `"Red"`, `"Gold"`]
+  })
+}
+
+test "a correction is checked as an exposure is" {
+  with_server(() => {
+    skip_drying()
+    red = given_printed("A1", given_fun_run(), "Red")
+    plain = given_printed("A2", given_design("Chess Club"))
+    for body in [`{"color":"Green"}`, `{"color":" "}`, `{"color":null}`, "\{}"] {
+      expect admin().put("/screens/{red}/color", body).status() == 400
+    }
+
+    expect admin().get("/screens/{red}").text_at("color") == "Red"
+    expect set_color(plain, "Red").status() == 400
+    expect admin().put("/screens/{plain}/color", `{"color":null}`).json_at("color") == "null"
+  })
+}
+
+test "a correction changes nothing else, even on a screen that's drying or held" {
+  with_server(() => {
+    skip_drying()
+    design = given_fun_run()
+    (held, wet) = (given_printed("A1", design, "Red"), given_coated("A2"))
+    set_drying("exposed", 1h)
+    _ = (expose(admin(), wet, design, "Red"), reorder("Harriers", design))
+
+    for screen in [held, wet] {
+      (shown, history) =
+        (admin().get("/screens/{screen}"), admin().get("/screens/{screen}/history"))
+      expect set_color(screen, "Navy").body == shown.body.replace("Red", "Navy")
+      expect admin().get("/screens/{screen}/history").body == history.body
+    }
+
+    expect move(admin(), held, "clean").text_at("code") == "held"
+  })
+}
+
+test "a clean or coated screen can't be given a color" {
+  with_server(() => {
+    _ = given_fun_run()
+    for screen in [given_screen("A1"), given_coated("A2")] {
+      refused = set_color(screen, "Red")
+      expect refused.status() == 409 and refused.text_at("code") == "no_stencil"
+    }
+
+    expect set_color(99, "Red").status() == 404
+  })
+}
+
+test "of a correction and a change that leaves out its color, the later is refused" {
+  is_correction_first = each(true, false)
+  with_server(() => {
+    skip_drying()
+    design = given_fun_run()
+    screen = given_printed("A1", design, "Red")
+    statuses =
+      race(is_correction_first, () => set_color(screen, "Navy"), () => set_colors(design, ["Red"]))
+    expect (statuses, admin().get("/screens/{screen}").text_at("color"))
+      == if is_correction_first { ((200, 409), "Navy") } else { ((400, 200), "Red") }
+  })
+}
+
+test "a correction and a reclaim take turns" {
+  is_correction_first = each(true, false)
+  with_server(() => {
+    skip_drying()
+    screen = given_printed("A1", given_fun_run(), "Red")
+    statuses = race(
+      is_correction_first,
+      () => set_color(screen, "Navy"),
+      () => move(admin(), screen, "clean"),
+    )
+
+    expect (statuses, history_colors(screen)[3])
+      == if is_correction_first { ((200, 200), `"Navy"`) } else { ((409, 200), `"Red"`) }
+    expect admin().get("/screens/{screen}").json_at("color") == "null"
+  })
+}
