@@ -53,6 +53,7 @@ fn find_bearer(take hash: [u8; 32]) -> auth.LookupResult<Bearer> {
 
 // The callers of the routes that write. Signing in comes before a request's body has arrived, so
 // these check the token again, in the transaction. A request needs one to get a table to write to.
+// A Mover is anyone who is signed in, and can move a screen or mark it as spoiled.
 pub check Mover { by: SignedIn<Bearer> }
 pub check Manager { by: Staff<Bearer> }
 
@@ -215,6 +216,9 @@ pub fn screens_without_keys() -> sql.Writable<Screens, sql.Everyone> {
 
 // package.stet lets only moves.stet call this.
 pub fn screens_to_move(_: Mover) -> sql.Writable<Screens, sql.Everyone> { Screens.rows() }
+
+// package.stet lets only stencils.stet call this.
+pub fn screens_to_mark(_: Mover) -> sql.Writable<Screens, sql.Everyone> { Screens.rows() }
 
 pub type StageChanges {}
 

@@ -7,7 +7,7 @@ import server/test_db
 import server/two_worlds
 import ./shop {
   admin, expose, given_design, given_fun_run, given_printed, given_screen, hire, move, order,
-  reorder, set_color, set_colors, skip_drying, stall_writes, with_server,
+  reorder, set_color, set_colors, set_spoiled, skip_drying, stall_writes, with_server,
 }
 
 with scenarios
@@ -20,13 +20,14 @@ fn set_up_crew(name: Str) -> Customer {
   _ = (given_printed("{name} 1", design), move(worker, given_screen("{name} 2"), "coated"))
   _ = (order("{name} club", design), reorder("{name} club", design))
   _ = set_colors(design, ["{name} red", "{name} navy"], manager)
-  _ = set_color(given_printed("{name} 3", design, "{name} red"), "{name} navy", manager)
+  screen = given_printed("{name} 3", design, "{name} red")
+  _ = (set_color(screen, "{name} navy", manager), set_spoiled(screen, true, worker))
   _ = worker.get("/reclaim-queue?after={worker.get("/reclaim-queue?limit=1").text_at("next")}")
 
   Customer {
     people: [manager, worker],
     refused: [
-      (worker, "POST PUT PATCH DELETE /* except /screens/:id/moves"),
+      (worker, "POST PUT PATCH DELETE /* except /screens/:id/moves /screens/:id/spoiled"),
       (worker, "GET /accounts"),
       (anonymous(), "/* except /healthz"),
     ],
@@ -39,7 +40,7 @@ fn set_up_crew(name: Str) -> Customer {
   }
 }
 
-test "each route needs a token, and a worker can change nothing but a screen's stage" {
+test "each route needs a token, and a worker can change nothing but a screen's stage and mark" {
   set_time_limit(5m)
   access_test.run(with_server, set_up_crew, [:shared("/*")], read_rows: test_db.rows)
 }
@@ -87,10 +88,16 @@ test "nothing that a worker or a manager is sent depends on someone else's token
     (bo, ann, meg) = (hire("bo"), hire("ann"), hire("meg", "manager"))
     _ = (move(bo, given_screen("A1"), "coated"), given_design("Fun Run"))
     _ = worlds.secretly(owner: bo, outsiders: [ann, meg], () => admin().delete("/accounts/2/token"))
+
+    // These only work on a screen that has a stencil.
+    skip_drying()
+    _ = set_colors(1, ["Red", "Navy"])
+    screen = given_printed("A2", 1, "Red")
+    _ = (set_color(screen, "Navy", meg), set_spoiled(screen, true, ann))
   })
 }
 
-const writes: [(Str, Str, Str); 12] = [
+const writes: [(Str, Str, Str); 13] = [
   ("POST", "/accounts", `{"name":"spare","role":"manager"}`),
   ("POST", "/accounts/2/token", `{}`),
   ("DELETE", "/accounts/2/token", `{}`),
@@ -100,6 +107,7 @@ const writes: [(Str, Str, Str); 12] = [
   ("POST", "/screens", `{"label":"A3"}`),
   ("POST", "/screens/1/moves", `{"to":"coated"}`),
   ("PUT", "/screens/2/color", `{"color":"Navy"}`),
+  ("PUT", "/screens/2/spoiled", `{"spoiled":true}`),
   ("POST", "/orders", `{"customer":"Striders","design_id":1}`),
   ("POST", "/orders/1/fulfill", `{}`),
   ("POST", "/orders/1/cancel", `{}`),

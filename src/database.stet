@@ -277,5 +277,12 @@ pub Migrations is db.Schema {
           from stage_change where screen_id = new.id order by id desc limit 1)
         """,
     ),
+    db.step(
+      "add_screen_spoiled",
+      """
+        alter table screen add column spoiled boolean not null default false,
+          add constraint spoiled_needs_stencil check (not spoiled or design_id is not null)
+        """,
+    ),
   ]
 }

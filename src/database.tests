@@ -338,6 +338,16 @@ test "a screen can't have a color that its design doesn't, whichever of them is 
   })
 }
 
+test "a screen can't stay spoiled once it's reclaimed" {
+  with_server(() => {
+    skip_drying()
+    design = given_design("Fun Run")
+    _ = given_printed("A1", design)
+    send(["update screen set spoiled = true"])
+    expect breaks("spoiled_needs_stencil", recorded_move("printed", "clean", design))
+  })
+}
+
 fn colored_row(from: Str, to: Str, color: Str?) -> Sql {
   """
     insert into stage_change (screen_id, from_stage, to_stage, design_id, color, moved_by, moved_at)

@@ -34,12 +34,14 @@ claim never uses access.designs_without_keys except [names.fill_keys]
 claim before names.fill_keys() { http.serve never called }
 
 fn add_routes(edit router: http.Router<Bearer>) {
-  // Every route but the health check needs a token, and a move is the only change that a worker
-  // may ask for. This covers routes that are added later.
+  // Every route but the health check needs a token, and the only changes that a worker may ask for
+  // are a move and a mark of spoiled. This covers routes that are added later.
   claim before http.Router.adds(_, route, _) {
     route.entry is :staff
       or (route.entry is :credential
-        and (not route.writes or route.text == "POST /screens/:id/moves"))
+        and (not route.writes
+          or route.text == "POST /screens/:id/moves"
+          or route.text == "PUT /screens/:id/spoiled"))
       or (route.text == "GET /healthz" and not route.writes)
   }
 

@@ -170,10 +170,14 @@ fn save_move(edit tx: Tx, mover: Mover, screen: Screen, move: Move, color: Text?
     :clean | :coated => none
   }
 
-  kept_color = if design_id is none { none } else { color }
+  // The color and the mark belong to the stencil, and are washed out with it.
+  has_stencil = design_id is not none
+  kept_color = if has_stencil { color } else { none }
+  spoiled = has_stencil and screen.spoiled
   tx.must_change("""
     update {access.screens_to_move(mover)}
-    set stage = {move.to}, design_id = {design_id}, color = {kept_color}, moved_at = {screen.now}
+    set stage = {move.to}, design_id = {design_id}, color = {kept_color}, spoiled = {spoiled},
+      moved_at = {screen.now}
     where id = {screen.id}
     """)
   tx.execute("""

@@ -19,6 +19,7 @@ data Printed is Row {
   design_id: Int,
   design_name: Text,
   color: Text?,
+  spoiled: Bool,
   condition: Condition,
   now: Moment,
   is_held: Bool,
@@ -27,8 +28,8 @@ data Printed is Row {
 
 fn printed_screens() -> sql.Rows<Printed> {
   """
-    select screen.id, screen.label, screen.design_id, design.name as design_name, screen.color,
-      screen.stage, screen.moved_at, drying_time.seconds as drying_seconds,
+    select screen.id, screen.label, screen.design_id, design.name as design_name,
+      screen.color, screen.spoiled, screen.stage, screen.moved_at, drying_time.seconds as drying_seconds,
       date_trunc('milliseconds', statement_timestamp()) as now,
       screen.design_id in (select customer_order.design_id from {holds.pending_reorders()}) as is_held,
       (select coalesce(json_agg(
@@ -48,6 +49,7 @@ data Entry {
   design_id: Int,
   design_name: Text,
   color: Text?,
+  spoiled: Bool,
   status: WashStatus,
   ready_at: Moment?,  // It's none once the screen is dry.
   held_by: List<Hold>,
@@ -79,6 +81,7 @@ fn Printed.entry(self) -> Entry {
     design_id: @design_id,
     design_name: @design_name,
     color: @color,
+    spoiled: @spoiled,
     status: stages.wash_status(@condition, not @held_by.value.is_empty(), @now),
     ready_at: @condition.drying_until(@now),
     held_by: @held_by.value,

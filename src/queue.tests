@@ -31,7 +31,7 @@ test "the queue has only printed screens, and says whose orders hold each" {
     expect summary(queue) == ["A2 washable", "A1 held"]
     expect queue.json_at("items.0")
       == `{"screen_id":2,"label":"A2","design_id":2,"design_name":"Chess Club","color":null,`
-        + `"status":"washable","ready_at":null,"held_by":[]}`
+        + `"spoiled":false,"status":"washable","ready_at":null,"held_by":[]}`
     expect queue.json_at("items.1.held_by")
       == `[{"order_id":3,"customer":"Harriers"},{"order_id":5,"customer":"Striders"}]`
   })

@@ -23,6 +23,7 @@ pub data Screen is Row {
   label: Text,
   design_id: Int?,
   color: Text?,
+  spoiled: Bool,
   condition: Condition,
   now: Moment,
 }
@@ -45,6 +46,7 @@ pub data ScreenView {
   stage: Stage,
   design_id: Int?,
   color: Text?,
+  spoiled: Bool,
   moved_at: Moment?,
   ready_at: Moment?,  // It's none once the screen is dry.
 }
@@ -64,6 +66,7 @@ pub fn Screen.view(self) -> ScreenView {
     stage: @condition.stage,
     design_id: @design_id,
     color: @color,
+    spoiled: @spoiled,
     moved_at: @condition.moved_at,
     ready_at: @condition.drying_until(@now),
   }

@@ -11,7 +11,7 @@ test "only a manager adds a screen, which starts clean and dry" {
 
     _ = given_screen("A1")
     expect ann.get("/screens/1").body
-      == `{"id":1,"label":"A1","stage":"clean","design_id":null,"color":null,`
+      == `{"id":1,"label":"A1","stage":"clean","design_id":null,"color":null,"spoiled":false,`
         + `"moved_at":null,"ready_at":null}`
     expect admin().post("/screens", `{"label":"a1"}`).text_at("code") == "label_taken"
   })

@@ -58,6 +58,10 @@ pub fn set_color(screen: Int, color: Str, by: TestClient = admin()) -> Reply {
   by.put("/screens/{screen}/color", json.object().put("color", color).finish())
 }
 
+pub fn set_spoiled(screen: Int, spoiled: Bool, by: TestClient = admin()) -> Reply {
+  by.put("/screens/{screen}/spoiled", json.object().put("spoiled", spoiled).finish())
+}
+
 pub fn given_screen(label: Str) -> Int {
   admin().post("/screens", json.object().put("label", label).finish()).int_at("id")
 }

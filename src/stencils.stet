@@ -6,13 +6,14 @@ import sql
 import server/db { Tx }
 import server/http
 import server/verbs { Verbs }
-import ./access { Bearer, Manager, Screens }
+import ./access { Bearer, Manager, Mover, Screens }
 import ./colors
 import ./names { Name }
 import ./screens { ScreenView }
 
 pub fn add_routes(edit router: http.Router<Bearer>) {
   router.change("PUT /screens/:id/color", correct_color)
+  router.change("PUT /screens/:id/spoiled", mark_spoiled)
 }
 
 data NewColor is Json { color: Name? }
@@ -22,6 +23,15 @@ fn correct_color(manager: Manager, edit tx: Tx, id: Int, new: NewColor) -> Scree
   design_id = lock_stencil(edit tx, all, id)
   color = colors.lock_and_choose(edit tx, design_id, new.color)
   tx.must_change("update {all} set color = {color} where id = {id}")
+  screens.find(edit tx, id).view()
+}
+
+data Mark is Json { spoiled: Bool }
+
+fn mark_spoiled(mover: Mover, edit tx: Tx, id: Int, mark: Mark) -> ScreenView {
+  all = access.screens_to_mark(mover)
+  _ = lock_stencil(edit tx, all, id)
+  tx.must_change("update {all} set spoiled = {mark.spoiled} where id = {id}")
   screens.find(edit tx, id).view()
 }
 

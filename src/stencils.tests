@@ -1,7 +1,8 @@
 import server/scenarios
 import ./shop {
   admin, expose, given_coated, given_design, given_fun_run, given_printed, given_screen, hire,
-  history_colors, move, race, reorder, set_color, set_colors, set_drying, skip_drying, with_server,
+  history_colors, move, race, reorder, set_color, set_colors, set_drying, set_spoiled, skip_drying,
+  with_server,
 }
 
 with scenarios
@@ -96,5 +97,77 @@ test "a correction and a reclaim take turns" {
     expect (statuses, history_colors(screen)[3])
       == if is_correction_first { ((200, 200), `"Navy"`) } else { ((409, 200), `"Red"`) }
     expect admin().get("/screens/{screen}").json_at("color") == "null"
+  })
+}
+
+// ## Spoiled stencils
+
+test "a spoiled screen goes through every stage, and isn't spoiled once it's reclaimed" {
+  with_server(() => {
+    skip_drying()
+    (ann, design, screen) = (hire("ann"), given_fun_run(), given_coated("A1"))
+    expect expose(ann, screen, design, "Red").json_at("spoiled") == "false"
+    expect set_spoiled(screen, true, ann).json_at("spoiled") == "true"
+    expect move(ann, screen, "printed").json_at("spoiled") == "true"
+    expect set_color(screen, "Navy").json_at("spoiled") == "true"
+    for list in ["/screens", "/reclaim-queue"] {
+      expect ann.get(list).json_at("items.0.spoiled") == "true"
+    }
+
+    expect set_colors(design, ["Red"]).text_at("code") == "color_in_use"
+    expect move(ann, screen, "clean").json_at("spoiled") == "false"
+  })
+}
+
+test "a mark changes nothing else, even on a screen that's drying or held, and can be taken off" {
+  with_server(() => {
+    skip_drying()
+    (ann, design) = (hire("ann"), given_fun_run())
+    (held, wet) = (given_printed("A1", design, "Red"), given_coated("A2"))
+    set_drying("exposed", 1h)
+    _ = (expose(ann, wet, design, "Red"), reorder("Harriers", design))
+
+    for (screen, next, code) in [(held, "clean", "held"), (wet, "printed", "still_drying")] {
+      (shown, history) = (ann.get("/screens/{screen}"), ann.get("/screens/{screen}/history"))
+      for spoiled in [true, true, false] {
+        expect set_spoiled(screen, spoiled, ann).body
+          == shown.body.replace(`"spoiled":false`, "\"spoiled\":{spoiled}")
+        expect ann.get("/screens/{screen}/history").body == history.body
+        expect move(ann, screen, next).text_at("code") == code
+      }
+    }
+  })
+}
+
+test "a mark has to be true or false, and a clean or coated screen can't have either" {
+  with_server(() => {
+    skip_drying()
+    printed = given_printed("A1", given_design("Fun Run"))
+    for body in ["\{}", `{"spoiled":null}`, `{"spoiled":"true"}`] {
+      expect admin().put("/screens/{printed}/spoiled", body).status() == 400
+    }
+
+    for screen in [given_screen("A2"), given_coated("A3")] {
+      for refused in [set_spoiled(screen, true), set_spoiled(screen, false)] {
+        expect refused.status() == 409 and refused.text_at("code") == "no_stencil"
+      }
+    }
+
+    expect set_spoiled(99, true).status() == 404
+  })
+}
+
+test "a mark that's made as a screen moves lasts through printing, and not through reclaiming" {
+  (is_mark_first, to) = (each(true, false), each("printed", "clean"))
+  with_server(() => {
+    skip_drying()
+    (ann, screen) = (hire("ann"), given_coated("A1"))
+    _ = expose(ann, screen, given_design("Fun Run"))
+    if to == "clean" { _ = move(ann, screen, "printed") }
+
+    statuses =
+      race(is_mark_first, () => set_spoiled(screen, true, ann), () => move(admin(), screen, to))
+    expect statuses == (if to == "clean" and not is_mark_first { 409 } else { 200 }, 200)
+    expect ann.get("/screens/{screen}").json_at("spoiled") == "{to == "printed"}"
   })
 }
