@@ -22,7 +22,9 @@ fn set_up_crew(name: Str) -> Customer {
   _ = set_colors(design, ["{name} red", "{name} navy"], manager)
   screen = given_printed("{name} 3", design, "{name} red")
   _ = (set_color(screen, "{name} navy", manager), set_spoiled(screen, true, worker))
-  _ = worker.get("/reclaim-queue?after={worker.get("/reclaim-queue?limit=1").text_at("next")}")
+  for list in ["/reclaim-queue", "/press-queue", "/screens/{screen}/history"] {
+    _ = worker.get("{list}?after={worker.get("{list}?limit=1").text_at("next")}")
+  }
 
   Customer {
     people: [manager, worker],

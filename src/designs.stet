@@ -17,9 +17,9 @@ pub fn add_routes(edit router: http.Router<Bearer>) {
   router.change("PUT /designs/:id/colors", set_colors)
 }
 
-data Design is Json, Row { id: Id<Designs>, name: Text, colors: List<Text> }
+pub data Design is Json, Row { id: Id<Designs>, name: Text, colors: List<Text> }
 
-fn rows() -> sql.Rows<Design> {
+pub fn rows() -> sql.Rows<Design> {
   """
     select design.id, design.name, array(
       select design_color.name from {access.design_colors()}

@@ -17,6 +17,7 @@ import ./history
 import ./moves
 import ./names
 import ./orders
+import ./press_queue
 import ./queue
 import ./screens
 import ./stencils
@@ -54,6 +55,7 @@ fn add_routes(edit router: http.Router<Bearer>) {
   history.add_routes(edit router)
   orders.add_routes(edit router)
   queue.add_routes(edit router)
+  press_queue.add_routes(edit router)
   router.health("/healthz", () => true)
 }
 

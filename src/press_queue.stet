@@ -1,0 +1,104 @@
+// The press queue: which pending orders can be printed, and which screens must be made first.
+import json { Json }
+import sql { Row }
+import server/db { Page, Tx }
+import server/http { SignedIn }
+import server/row
+import server/verbs { Verbs }
+import ./access { Bearer }
+import ./designs
+import ./inputs { Paging }
+import ./stages { Condition }
+
+pub fn add_routes(edit router: http.Router<Bearer>) { router.query("GET /press-queue", show_queue) }
+
+// ## What's read
+
+data Pending is Row {
+  id: Int,
+  customer: Text,
+  design_id: Int,
+  design_name: Text,
+  colors: List<Text>,
+}
+
+fn pending_orders() -> sql.Rows<Pending> {
+  """
+    select customer_order.id, customer_order.customer, customer_order.design_id,
+      design.name as design_name, design.colors
+    from {access.orders()} join {designs.rows()} design on design.id = customer_order.design_id
+    where customer_order.status = 'pending'
+    """
+}
+
+data Usable is Row { id: Int, label: Text, design_id: Int, color: Text?, condition: Condition }
+
+// For each design and color, the unspoiled screen that's ready first. Those that are ready now tie.
+fn best_screens(now: Moment) -> sql.Rows<Usable> {
+  """
+    select distinct on (screen.design_id, screen.color)
+      screen.id, screen.label, screen.design_id, screen.color, screen.stage, screen.moved_at,
+      drying_time.seconds as drying_seconds,
+      case when screen.stage = 'exposed'
+        and screen.moved_at + drying_time.seconds * interval '1 second' > {now}
+        then screen.moved_at + drying_time.seconds * interval '1 second' end as ready_at
+    from {access.screens()} join {access.drying_times()} on drying_time.stage = screen.stage
+    where screen.design_id is not null and not screen.spoiled
+    order by screen.design_id, screen.color, ready_at nulls first, screen.id
+    """
+}
+
+// ## What's shown
+
+data Entry { color: Text?, screen_id: Int?, label: Text?, ready_at: Moment? }
+Entry is Json { writes_null = true }
+
+fn entry_for(design_id: Int, color: Text?, best: [Usable], now: Moment) -> Entry {
+  screen = best.first_where(screen => screen.design_id == design_id and screen.color == color)
+    else return Entry { color, screen_id: none, label: none, ready_at: none }
+
+  // A printed screen's drying time only delays washing it.
+  is_printed = screen.condition.stage == :printed
+  ready_at = if is_printed { none } else { screen.condition.drying_until(now) }
+  Entry { color, screen_id: screen.id, label: screen.label, ready_at }
+}
+
+type Status = ready | drying | missing
+Status is Json
+
+data QueuedOrder {
+  order_id: Int,
+  customer: Text,
+  design_id: Int,
+  design_name: Text,
+  status: Status,
+  ready_at: Moment?,  // It's none unless the order is drying.
+  screens: List<Entry>,
+}
+
+QueuedOrder is Json { writes_null = true }
+
+fn Pending.queued(self, best: [Usable], now: Moment) -> QueuedOrder {
+  needed: List<Text?> = if @colors.is_empty() { [none] } else { @colors.map(color => some(color)) }
+  screens = needed.map(color => entry_for(@design_id, color, best, now))
+  is_missing = screens.any(entry => entry.screen_id is none)
+  ready_at = if is_missing { none } else { screens.filter_map(entry => entry.ready_at).max() }
+  QueuedOrder {
+    order_id: @id,
+    customer: @customer,
+    design_id: @design_id,
+    design_name: @design_name,
+    status: if is_missing { :missing } else if ready_at is none { :ready } else { :drying },
+    ready_at,
+    screens,
+  }
+}
+
+// The statements share a snapshot. The time is read after that's taken, so no move in it is later.
+fn show_queue(_: SignedIn<Bearer>, edit tx: Tx, paging: Paging) -> Page<QueuedOrder> {
+  now = row.required(tx.one<Moment>("select date_trunc('milliseconds', clock_timestamp())"))
+  page = tx.page<Pending>(pending_orders(), "id", paging.page())
+  design_ids = page.items.map(order => order.design_id)
+  best = tx.all<Usable>("select * from {best_screens(now)} where design_id = any({design_ids})")
+  Page { items: page.items.map(order => order.queued(best, now)), next: page.next }
+}

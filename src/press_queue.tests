@@ -1,0 +1,174 @@
+import json
+import sql
+import server/scenarios { Reply, move_clock }
+import ./shop {
+  admin, column, expose, given_coated, given_fun_run, given_printed, hire, history_colors, move,
+  order, reorder, set_color, set_colors, set_drying, set_spoiled, skip_drying, with_server,
+  with_upgraded_server,
+}
+
+with scenarios
+
+// The first order's status, and the label that each of its entries has.
+fn summary() -> Text {
+  queue = admin().get("/press-queue")
+  labels = column(queue, "items.0.screens", "label").join(" ").replace(`"`, "")
+  "{queue.text_at("items.0.status")}: {labels}"
+}
+
+fn time_at(reply: Reply, path: Str) -> Moment? { json.decode<Moment?>(reply.json_at(path)) }
+
+fn first_order_time(field: Str) -> Moment? {
+  time_at(admin().get("/press-queue"), "items.0.{field}")
+}
+
+fn print_every_color(design: Int) {
+  for i, color in ["White", "Red", "Navy"] { _ = given_printed("A{i + 1}", design, color) }
+}
+
+test "a reorder is missing a screen that was washed, until another has been exposed and is dry" {
+  with_server(() => {
+    skip_drying()
+    (ann, design) = (hire("ann"), given_fun_run())
+    print_every_color(design)
+    _ = (move(ann, 3, "clean"), reorder("Harriers", design))
+    expect ann.get("/press-queue").json_at("items")
+      == `[{"order_id":1,"customer":"Harriers","design_id":1,"design_name":"Fun Run",`
+        + `"status":"missing","ready_at":null,"screens":[`
+        + `{"color":"White","screen_id":1,"label":"A1","ready_at":null},`
+        + `{"color":"Red","screen_id":2,"label":"A2","ready_at":null},`
+        + `{"color":"Navy","screen_id":null,"label":null,"ready_at":null}]}]`
+
+    set_drying("exposed", 1h)
+    _ = move(ann, 3, "coated")
+    exposed_at = json.decode<Moment>(expose(ann, 3, design, "Navy").json_at("moved_at"))
+    expect summary() == "drying: A1 A2 A3" and first_order_time("ready_at") == exposed_at + 1h
+
+    set_drying("exposed", 0s)
+    expect summary() == "ready: A1 A2 A3" and first_order_time("ready_at") is none
+    set_drying("printed", 1h)
+    expect summary() == "ready: A1 A2 A3"
+
+    _ = admin().post("/orders/1/fulfill", "")
+    expect ann.get("/press-queue").json_at("items") == "[]"
+  })
+}
+
+test "a spoiled screen doesn't count, but is still held" {
+  with_server(() => {
+    skip_drying()
+    (ann, design) = (hire("ann"), given_fun_run())
+    print_every_color(design)
+    _ = reorder("Harriers", design)
+    expect summary() == "ready: A1 A2 A3"
+
+    (shown, history) = (ann.get("/screens/2"), ann.get("/screens/2/history"))
+    expect set_spoiled(2, true, ann).text_at("moved_at") == shown.text_at("moved_at")
+    expect summary() == "missing: A1 null A3"
+    expect ann.get("/screens/2/history").body == history.body
+    held = move(ann, 2, "clean")
+    expect held.status() == 409 and held.text_at("code") == "held"
+
+    _ = set_spoiled(2, false, ann)
+    expect summary() == "ready: A1 A2 A3"
+
+    _ = (set_spoiled(2, true, ann), admin().post("/orders/1/cancel", ""))
+    expect move(ann, 2, "clean").json_at("spoiled") == "false"
+    for refused in [set_spoiled(2, true, ann), set_color(2, "Red")] {
+      expect refused.status() == 409 and refused.text_at("code") == "no_stencil"
+    }
+  })
+}
+
+test "an entry names the ready screen with the lowest id, or else the first that will be ready" {
+  with_server(() => {
+    skip_drying()
+    design = given_fun_run()
+    (b1, b2, b3) = (given_coated("B1"), given_coated("B2"), given_printed("B3", design, "White"))
+    _ = order("Harriers", design)
+    set_drying("exposed", 1h)
+    earlier = expose(admin(), b2, design, "White")
+    move_clock(1s)
+    _ = expose(admin(), b1, design, "White")
+    expect summary() == "missing: B3 null null"
+
+    _ = set_spoiled(b3, true)
+    expect summary() == "missing: B2 null null" and first_order_time("ready_at") is none
+    expect first_order_time("screens.0.ready_at") == time_at(earlier, "ready_at")
+
+    set_drying("exposed", 0s)
+    expect summary() == "missing: B1 null null"
+  })
+}
+
+test "an order is drying until the last of its screens is dry" {
+  with_server(() => {
+    skip_drying()
+    design = given_fun_run()
+    _ = order("Harriers", design)
+    set_drying("exposed", 1h)
+    var last: Moment? = none
+    for color in ["White", "Navy", "Red"] {
+      move_clock(10m)
+      last = time_at(expose(admin(), given_coated(color), design, color), "ready_at")
+    }
+
+    expect summary() == "drying: White Red Navy" and first_order_time("ready_at") == last
+    move_clock(1h - 1s)
+    expect summary() == "drying: White Red Navy" and first_order_time("ready_at") == last
+    expect first_order_time("screens.0.ready_at") is none
+    move_clock(1s)
+    expect summary() == "ready: White Red Navy"
+  })
+}
+
+const old_design: Sql = "insert into design (name, name_key) values ('Fun Run', 'fun run')"
+
+const old_reorder: Sql =
+  "insert into customer_order (customer, design_id, is_reorder) values ('Harriers', 1, true)"
+
+test "of screens that will be ready at the same moment, an entry names the lowest id" {
+  screens: Sql = """
+    insert into screen (id, label, label_key, stage, design_id, moved_at)
+    select n, 'A' || n, 'a' || n, 'exposed', 1, now() from unnest(array[2, 1, 3]) n
+    """
+
+  with_upgraded_server([old_design, old_reorder, screens], () => {
+    set_drying("exposed", 24h)
+    expect summary() == "drying: A1"
+  })
+}
+
+test "screens from before there were colors count until their design has some, and once given one" {
+  rows: List<Sql> = [
+    old_design,
+    old_reorder,
+    """
+      insert into screen (label, label_key, stage, design_id, moved_at)
+      values ('C1', 'c1', 'printed', 1, now()), ('C2', 'c2', 'printed', 1, now())
+      """,
+    """
+      insert into stage_change (screen_id, from_stage, to_stage, design_id, moved_by, moved_at)
+      select id, was, became, design, 1, now() from screen, (values
+        ('clean', 'coated', null), ('coated', 'exposed', 1), ('exposed', 'printed', 1))
+        as moves (was, became, design)
+      """,
+  ]
+
+  with_upgraded_server(rows, () => {
+    expect admin().get("/designs").json_at("items.0.colors") == "[]"
+    expect column(admin().get("/screens"), "items", "spoiled") == ["false", "false"]
+    expect summary() == "ready: C1"
+    expect admin().get("/press-queue").json_at("items.0.screens.0.color") == "null"
+
+    expect set_colors(1, ["Black", "Gold"]).status() == 200
+    expect summary() == "missing: null null"
+    for screen in 1..=2 {
+      expect move(admin(), screen, "clean").text_at("code") == "held"
+    }
+
+    _ = (set_color(1, "Gold"), set_color(2, "Black"))
+    expect summary() == "ready: C2 C1"
+    for screen in 1..=2 { expect history_colors(screen) == ["null", "null", "null"] }
+  })
+}
