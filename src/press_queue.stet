@@ -31,7 +31,14 @@ fn pending_orders() -> sql.Rows<Pending> {
     """
 }
 
-data Usable is Row { id: Int, label: Text, design_id: Int, color: Text?, condition: Condition }
+data Usable is Row {
+  id: Int,
+  label: Text,
+  design_id: Int,
+  color: Text?,
+  condition: Condition,
+  ready_at: Moment?,  // for sorting and filtering. What's shown is by the rule that a move uses.
+}
 
 // For each design and color, the unspoiled screen that's ready first. Those that are ready now tie.
 fn best_screens(now: Moment) -> sql.Rows<Usable> {
@@ -65,6 +72,7 @@ fn entry_for(design_id: Int, color: Text?, best: [Usable], now: Moment) -> Entry
 
 type Status = ready | drying | missing
 Status is Json
+Status is Row
 
 data QueuedOrder {
   order_id: Int,
@@ -94,10 +102,49 @@ fn Pending.queued(self, best: [Usable], now: Moment) -> QueuedOrder {
   }
 }
 
+// ## Filtering
+// This is done in SQL, so that a page is full however many orders are left out.
+
+data DesignId is Row { id: Int }
+
+// An order's status depends only on its design. This has to agree with `Pending.queued`. No color
+// is blank, so '' can stand for none, which makes the join a plain `=`.
+fn designs_with_status(status: Status, now: Moment) -> sql.Rows<DesignId> {
+  """
+    select design.id from {access.designs()}
+    left join {access.design_colors()} on design_color.design_id = design.id
+    left join {best_screens(now)} best on best.design_id = design.id
+      and coalesce(best.color, '') = coalesce(design_color.name, '')
+    where design.id in (select design_id from {access.orders()} where status = 'pending')
+    group by design.id
+    having {status} = case
+      when bool_or(best.id is null) then 'missing'
+      when bool_or(best.ready_at is not null) then 'drying'
+      else 'ready' end
+    """
+}
+
+data Filter is http.Query { status: Status? = none, design_id: Int? = none }
+
+fn Filter.orders(self, now: Moment) -> sql.Rows<Pending> {
+  var wanted = pending_orders()
+  if @design_id is some(design_id) { wanted = wanted.where("design_id = {design_id}") }
+  if @status is some(status) {
+    wanted = wanted.where("design_id in (select id from {designs_with_status(status, now)})")
+  }
+
+  wanted
+}
+
 // The statements share a snapshot. The time is read after that's taken, so no move in it is later.
-fn show_queue(_: SignedIn<Bearer>, edit tx: Tx, paging: Paging) -> Page<QueuedOrder> {
+fn show_queue(
+  _: SignedIn<Bearer>,
+  edit tx: Tx,
+  filter: Filter,
+  paging: Paging,
+) -> Page<QueuedOrder> {
   now = row.required(tx.one<Moment>("select date_trunc('milliseconds', clock_timestamp())"))
-  page = tx.page<Pending>(pending_orders(), "id", paging.page())
+  page = tx.page<Pending>(filter.orders(now), "id", paging.page())
   design_ids = page.items.map(order => order.design_id)
   best = tx.all<Usable>("select * from {best_screens(now)} where design_id = any({design_ids})")
   Page { items: page.items.map(order => order.queued(best, now)), next: page.next }

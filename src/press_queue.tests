@@ -1,17 +1,24 @@
 import json
 import sql
 import server/scenarios { Reply, move_clock }
+import server/test_db
 import ./shop {
-  admin, column, expose, given_coated, given_fun_run, given_printed, hire, history_colors, move,
-  order, reorder, set_color, set_colors, set_drying, set_spoiled, skip_drying, with_server,
-  with_upgraded_server,
+  admin, column, expose, given_coated, given_design, given_fun_run, given_printed, hire,
+  history_colors, move, order, reorder, set_color, set_colors, set_drying, set_spoiled, skip_drying,
+  with_server, with_upgraded_server,
 }
 
 with scenarios
 
-// The first order's status, and the label that each of its entries has.
+// The first order's status, and the label that each of its entries has. It also checks that the
+// order is found by that status and no other.
 fn summary() -> Text {
   queue = admin().get("/press-queue")
+  for status in ["ready", "drying", "missing"] {
+    expect admin().get("/press-queue?status={status}").int_at("items.size")
+      == if status == queue.text_at("items.0.status") { 1 } else { 0 }
+  }
+
   labels = column(queue, "items.0.screens", "label").join(" ").replace(`"`, "")
   "{queue.text_at("items.0.status")}: {labels}"
 }
@@ -170,5 +177,52 @@ test "screens from before there were colors count until their design has some, a
     _ = (set_color(1, "Gold"), set_color(2, "Black"))
     expect summary() == "ready: C2 C1"
     for screen in 1..=2 { expect history_colors(screen) == ["null", "null", "null"] }
+  })
+}
+
+fn order_ids(page: Reply) -> List<Int> {
+  List.filled_by(page.int_at("items.size"), i => page.int_at("items.{i}.order_id"))
+}
+
+test "a filter applies before the paging, so a page is never short" {
+  set_time_limit(120s)
+  with_server(() => {
+    skip_drying()
+    (run, chess) = (given_fun_run(), given_design("Chess Club"))
+    for _ in 0..150 { _ = order("Harriers", run) }
+    _ = (given_printed("A1", chess), order("Knights", chess))
+
+    for query in ["status=ready", "design_id={chess}", "status=ready&design_id={chess}"] {
+      expect order_ids(admin().get("/press-queue?{query}")) == [151]
+    }
+
+    for query in ["status=drying", "design_id=99", "status=missing&design_id={chess}"] {
+      expect order_ids(admin().get("/press-queue?{query}")).is_empty()
+    }
+
+    first = admin().get("/press-queue?status=missing")
+    rest = admin().get("/press-queue?status=missing&after={first.text_at("next")}")
+    expect order_ids(first) == List.filled_by(100, i => i + 1)
+    expect order_ids(rest) == List.filled_by(50, i => i + 101) and not rest.contains(`"next"`)
+    expect admin().get("/press-queue?status=held").status() == 400
+  })
+}
+
+// A request can't be timed to the millisecond, so this gives the queries their time.
+test "a screen is ready at the very end of its drying time, both as shown and as filtered" {
+  with_server(() => {
+    skip_drying()
+    design = given_design("Fun Run")
+    set_drying("exposed", 1h)
+    _ = order("Harriers", design)
+    dry_at = json.decode<Moment>(expose(admin(), given_coated("A1"), design).json_at("ready_at"))
+
+    with db.Pool = db.new_pool(), db.Db = test_db.of_scene() {
+      for (now, status) in [(dry_at - 1ms, Status.drying), (dry_at, Status.ready)] {
+        best = db.all<Usable>("select * from {best_screens(now)}")
+        found = db.all<Pending>("select * from {Filter { status }.orders(now)}")
+        expect found.map(pending => pending.queued(best, now).status) == [status]
+      }
+    }
   })
 }
