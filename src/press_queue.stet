@@ -107,20 +107,25 @@ fn Pending.queued(self, best: [Usable], now: Moment) -> QueuedOrder {
 
 data DesignId is Row { id: Int }
 
-// An order's status depends only on its design. This has to agree with `Pending.queued`. No color
-// is blank, so '' can stand for none, which makes the join a plain `=`.
-fn designs_with_status(status: Status, now: Moment) -> sql.Rows<DesignId> {
+// An order's status depends only on its design, so it's worked out once for each. This has to agree
+// with `Pending.queued`.
+fn designs_with_status(
+  orders: sql.Rows<Pending>,
+  status: Status,
+  now: Moment,
+) -> sql.Rows<DesignId> {
   """
-    select design.id from {access.designs()}
-    left join {access.design_colors()} on design_color.design_id = design.id
-    left join {best_screens(now)} best on best.design_id = design.id
-      and coalesce(best.color, '') = coalesce(design_color.name, '')
-    where design.id in (select design_id from {access.orders()} where status = 'pending')
-    group by design.id
-    having {status} = case
-      when bool_or(best.id is null) then 'missing'
-      when bool_or(best.ready_at is not null) then 'drying'
-      else 'ready' end
+    select pending.design_id as id from {orders} pending group by pending.design_id
+    having {status} = (
+      select case
+        when bool_or(best.id is null) then 'missing'
+        when bool_or(best.ready_at is not null) then 'drying'
+        else 'ready' end
+      from {access.designs()}
+      left join {access.design_colors()} on design_color.design_id = design.id
+      left join {best_screens(now)} best on best.design_id = pending.design_id
+        and best.color is not distinct from design_color.name
+      where design.id = pending.design_id)
     """
 }
 
@@ -130,7 +135,9 @@ fn Filter.orders(self, now: Moment) -> sql.Rows<Pending> {
   var wanted = pending_orders()
   if @design_id is some(design_id) { wanted = wanted.where("design_id = {design_id}") }
   if @status is some(status) {
-    wanted = wanted.where("design_id in (select id from {designs_with_status(status, now)})")
+    // Without `is true` this is a join, which Postgres may work out again for every order.
+    matching = designs_with_status(wanted, status, now)
+    wanted = wanted.where("(design_id in (select id from {matching})) is true")
   }
 
   wanted
