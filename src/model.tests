@@ -3,8 +3,8 @@
 import json { Json }
 import server/scenarios { Reply, kill, move_clock, start }
 import ./shop {
-  admin, expose, given_design, given_screen, move, order, reorder, set_drying, skip_drying,
-  with_server,
+  admin, column, given_design, given_screen, order, reorder, set_color, set_colors, set_drying,
+  set_spoiled, skip_drying, with_server,
 }
 
 with scenarios
@@ -25,29 +25,49 @@ data ShownScreen is Json {
   id: Int,
   stage: Text,
   design_id: Int?,
+  color: Text?,
+  spoiled: Bool,
   moved_at: Moment?,
   ready_at: Moment?,
 }
 
-data Change is Json { from_stage: Text, to_stage: Text, design_id: Int?, moved_at: Moment }
+data Change is Json {
+  from_stage: Text,
+  to_stage: Text,
+  design_id: Int?,
+  color: Text?,
+  moved_at: Moment,
+}
 
 data QueueEntry is Json {
   screen_id: Int,
   design_id: Int?,
+  color: Text?,
+  spoiled: Bool,
   status: Text,
   ready_at: Moment?,
   held_by: List<Hold>,
 }
 
-data QueuePage is Json { items: List<QueueEntry>, next: Text? }
+data Need is Json { color: Text?, screen_id: Int?, label: Text?, ready_at: Moment? }
+
+data PressEntry is Json {
+  order_id: Int,
+  design_id: Int,
+  status: Text,
+  ready_at: Moment?,
+  screens: List<Need>,
+}
+
+data PageEnd is Json { next: Text? }
 
 // The pages are small, so that the order has to hold from one to the next.
-fn read_queue() -> List<QueueEntry> {
-  var entries = List<QueueEntry>(), after = ""
+fn read_list<T: Json + Owned>(path: Str, filter: Str = "") -> List<T> {
+  var entries = List<T>(), after = ""
   loop {
-    page = json.decode<QueuePage>(admin().get("/reclaim-queue?limit=2&after={after}").body)
-    entries.extend(page.items)
-    after = page.next else return entries
+    page = admin().get("{path}?limit=2&after={after}{filter}")
+    entries.append(json.decode<List<T>>(page.json_at("items")))
+    after = json.decode<PageEnd>(page.body).next else return entries
   }
 }
 
@@ -63,12 +83,25 @@ type StageNumber = Int where 0 <= it <= 3
 type ScreenId = Int where 1 <= it <= 4
 type DesignId = Int where 1 <= it <= 2
 
+// Each of the three colors can be typed in two ways.
+const spellings: [Str; 6] = ["Red", "Sky Blue", "Gold", " RED", "sky  blue", "gold\u{200b}"]
+type Spelling = Int where 0 <= it <= 5
+type Spellings = List<Spelling> where it.size <= 3
+
+fn is_same_color(a: Int, b: Int) -> Bool { a % 3 == b % 3 }
+
+fn spelled(color: Int?) -> Text? { "{spellings[try color]}" }
+
 // The calls themselves take far less than a minute in all, so the model counts only whole ones.
 type Minutes = Int where 0 <= it <= 3
 
 type Action =
   | advance(screen: ScreenId, design: DesignId)
   | move_to(screen: ScreenId, stage: StageNumber, design: DesignId)
+  | expose_as(screen: ScreenId, design: DesignId, color: Spelling?)
+  | recolor(screen: ScreenId, color: Spelling)
+  | mark(screen: ScreenId, spoiled: Bool)
+  | list_colors(design: DesignId, colors: Spellings)
   | enter(design: DesignId, is_reorder: Bool)
   | close_oldest(is_canceled: Bool)
   | set_time(stage: StageNumber, minutes: Minutes)
@@ -81,12 +114,20 @@ data ModelScreen {
   id: Int,
   stage: Int = clean,
   design: Int? = none,
+  color: Int? = none,
+  spoiled: Bool = false,
   minutes_in_stage: Int = 0,
   history: List<Change> = [],
 }
 
 data ModelOrder { hold: Hold, design: Int, is_reorder: Bool, is_pending: Bool = true }
-data Model { screens: List<ModelScreen>, orders: List<ModelOrder> = [], drying: List<Int> }
+
+data Model {
+  screens: List<ModelScreen>,
+  orders: List<ModelOrder> = [],
+  drying: List<Int>,
+  colors: List<List<Int>> = [[], []],
+}
 
 fn ModelScreen.moved_at(self) -> Moment? { @history.last()?.moved_at }
 
@@ -128,6 +169,8 @@ fn Model.shown(self, screen: ModelScreen) -> ShownScreen {
     id: screen.id,
     stage: stage_names[screen.stage],
     design_id: screen.design,
+    color: spelled(screen.color),
+    spoiled: screen.spoiled,
     moved_at: screen.moved_at(),
     ready_at: @ready_at(screen),
   }
@@ -149,6 +192,8 @@ fn Model.queue(self) -> List<QueueEntry> {
       entries.push(QueueEntry {
         screen_id: screen.id,
         design_id: screen.design,
+        color: spelled(screen.color),
+        spoiled: screen.spoiled,
         status,
         ready_at: @ready_at(screen),
         held_by: @holders(screen),
@@ -159,13 +204,62 @@ fn Model.queue(self) -> List<QueueEntry> {
   entries
 }
 
+fn Model.stored_color(self, design: Int, typed: Int) -> Int? {
+  @colors[design - 1].first_where(color => is_same_color(color, typed))
+}
+
+fn Model.need(self, design: Int, color: Int?) -> Need {
+  var need = Need { color: spelled(color), screen_id: none, label: none, ready_at: none }
+  for screen in @screens {
+    if screen.design != design or screen.color != color or screen.spoiled { continue }
+    ready_at = if screen.stage == printed { none } else { @ready_at(screen) }
+    found = Need { color: spelled(color), screen_id: screen.id, label: "A{screen.id}", ready_at }
+    at = ready_at else return found
+    if need.ready_at is some(earliest) and earliest <= at { continue }
+    need = found
+  }
+
+  need
+}
+
+fn Model.press_entry(self, pending: ModelOrder) -> PressEntry {
+  var screens = @colors[pending.design - 1].map(color => @need(pending.design, color))
+  if screens.is_empty() { screens.push(@need(pending.design, none)) }
+
+  var status = "ready"
+  if screens.any(need => need.ready_at is not none) { status = "drying" }
+  if screens.any(need => need.screen_id is none) { status = "missing" }
+  latest = screens.filter_map(need => need.ready_at).sorted().last()
+  PressEntry {
+    order_id: pending.hold.order_id,
+    design_id: pending.design,
+    status,
+    ready_at: if status == "drying" { latest } else { none },
+    screens,
+  }
+}
+
 // ## Acting on both
 
+// An exposure is as the design's first color that's missing a screen, or else as its last.
 fn Model.try_move(edit self, id: Int, to: Int, design: Int) {
+  colors = @colors[design - 1]
+  color = colors.first_where(it => @need(design, it).screen_id is none) else colors.last()
+  @try_move_as(id, to, design, if to == exposed { color } else { none })
+}
+
+fn Model.try_move_as(edit self, id: Int, to: Int, design: Int, typed: Int?) {
   reply = if to == exposed {
-    expose(admin(), id, design)
+    shop.expose(admin(), id, design, typed.map(it => spellings[it]))
   } else {
-    move(admin(), id, stage_names[to])
+    shop.move(admin(), id, stage_names[to])
+  }
+
+  color = if typed is some(it) { @stored_color(design, it) } else { none }
+  needs_color = typed is not none or (to == exposed and not @colors[design - 1].is_empty())
+  if needs_color and color is none {
+    expect reply.status() == 400
+    return
   }
 
   if @refusal(@screens[id - 1], to) is some(refused) {
@@ -176,24 +270,82 @@ fn Model.try_move(edit self, id: Int, to: Int, design: Int) {
   // The model takes a move's exact time from the reply, and works out every other time from that.
   expect reply.status() == 200 and reply.is_time_near("moved_at", 0s)
   edit screen = @screens[id - 1]
-  if to == exposed { screen.design = design }
+  if to == exposed {
+    screen.design = design
+    screen.color = color
+  }
+
   screen.history.push(Change {
     from_stage: stage_names[screen.stage],
     to_stage: stage_names[to],
     design_id: screen.design,
+    color: spelled(screen.color),
     moved_at: json.decode<Moment>(reply.json_at("moved_at")),
   })
 
-  if to == clean { screen.design = none }
+  if to == clean {
+    screen.design = none
+    screen.color = none
+    screen.spoiled = false
+  }
+
   screen.stage = to
   screen.minutes_in_stage = 0
   expect json.decode<ShownScreen>(reply.body) == @shown(@screens[id - 1])
+}
+
+fn is_conflict(reply: Reply, code: Str) -> Bool {
+  reply.status() == 409 and reply.text_at("code") == code
+}
+
+fn Model.try_recolor(edit self, id: Int, typed: Int) {
+  reply = set_color(id, spellings[typed])
+  design = @screens[id - 1].design else {
+    expect is_conflict(reply, "no_stencil")
+    return
+  }
+
+  color = @stored_color(design, typed) else {
+    expect reply.status() == 400
+    return
+  }
+
+  @screens[id - 1].color = color
+  expect json.decode<ShownScreen>(reply.body) == @shown(@screens[id - 1])
+}
+
+fn Model.try_mark(edit self, id: Int, spoiled: Bool) {
+  reply = set_spoiled(id, spoiled)
+  if @screens[id - 1].stage < exposed {
+    expect is_conflict(reply, "no_stencil")
+    return
+  }
+
+  @screens[id - 1].spoiled = spoiled
+  expect json.decode<ShownScreen>(reply.body) == @shown(@screens[id - 1])
+}
+
+fn Model.try_colors(edit self, design: Int, typed: [Spelling]) {
+  reply = set_colors(design, typed.map(it => spellings[it]))
+  in_use = @screens.filter(screen => screen.design == design).filter_map(screen => screen.color)
+  if typed.any(a => typed.count(b => is_same_color(a, b)) > 1) {
+    expect reply.status() == 400
+  } else if in_use.any(used => not typed.any(it => is_same_color(it, used))) {
+    expect is_conflict(reply, "color_in_use")
+  } else {
+    expect reply.status() == 200
+    @colors[design - 1] = typed.map(it => @stored_color(design, it) else it)
+  }
 }
 
 fn Model.act(edit self, action: Action) {
   match action {
     :advance(id, design) => @try_move(id, (@screens[id - 1].stage + 1) % 4, design)
     :move_to(id, stage, design) => @try_move(id, stage, design)
+    :expose_as(id, design, color) => @try_move_as(id, exposed, design, color)
+    :recolor(id, color) => @try_recolor(id, color)
+    :mark(id, spoiled) => @try_mark(id, spoiled)
+    :list_colors(design, colors) => @try_colors(design, colors)
     :enter(design, is_marked) => {
       customer = "Club {@orders.size}"
       reply = if is_marked { reorder(customer, design) } else { order(customer, design) }
@@ -222,7 +374,16 @@ fn Model.act(edit self, action: Action) {
 }
 
 fn Model.compare(self) {
-  expect read_queue() == @queue()
+  expect read_list<QueueEntry>("/reclaim-queue") == @queue()
+  press_queue = @orders.filter(it => it.is_pending).map(it => @press_entry(it))
+  expect read_list<PressEntry>("/press-queue") == press_queue
+  for status in ["ready", "drying", "missing"] {
+    expect read_list<PressEntry>("/press-queue", "&status={status}")
+      == press_queue.filter(entry => entry.status == status)
+  }
+
+  expect column(admin().get("/designs"), "items", "colors")
+    == @colors.map(colors => json.encode(colors.map(it => spellings[it])))
   expect json.decode<List<ShownScreen>>(admin().get("/screens").json_at("items"))
     == @screens.map(screen => @shown(screen))
   for screen in @screens {
@@ -269,6 +430,22 @@ test "the server agrees with a plain model of the shop" (actions: Actions) {
   check_against_model(actions)
 }
 
+// Both designs have an order. The second has two colors and a screen for each, one of them drying.
+const colored_start: List<Action> = [
+  :enter(1, false),
+  :enter(2, false),
+  :list_colors(2, [0, 1]),
+  :recolor(1, 0),
+  :set_time(coated, 0),
+  :set_time(exposed, 2),
+  :advance(4, 2),
+]
+
+test "the server agrees with the model of a shop that has colors and orders" (actions: Actions) {
+  set_time_limit(120s)
+  check_against_model(colored_start + actions)
+}
+
 // A quick run tries few sequences, so this one is sure to meet each status and each refusal.
 test "the server agrees with the model on a day that has everything" {
   check_against_model([
@@ -295,4 +472,36 @@ test "the server agrees with the model on a day that has everything" {
     :pass(2),
     :advance(1, 1),
   ])
+}
+
+test "the server agrees with the model on a day of colors and spoiled screens" {
+  check_against_model(
+    colored_start + [
+      :list_colors(2, [3, 0]),
+      :list_colors(2, [3, 2]),
+      :list_colors(2, [4, 2, 3]),
+      :recolor(2, 5),
+      :recolor(3, 0),
+      :pass(1),
+      :advance(3, 1),  // The first design's only screen is washed.
+      :mark(3, true),
+      :recolor(3, 0),
+      :advance(3, 1),
+      :expose_as(3, 1, 0),
+      :expose_as(3, 2, none),
+      :expose_as(3, 2, 4),  // Screen 4 has this color too, and will be ready first.
+      :mark(4, true),
+      :mark(4, false),
+      :pass(1),
+      :pass(1),  // Both are ready, so the lower id is named.
+      :enter(2, false),
+      :mark(1, true),
+      :advance(1, 1),
+      :close_oldest(false),
+      :close_oldest(true),
+      :close_oldest(true),
+      :advance(1, 1),
+      :list_colors(2, [5, 1]),
+    ]
+  )
 }
