@@ -19,9 +19,23 @@ fn matching(colors: [Text], name: Str) -> Text? {
   colors.first_where(color => names.key(color) == wanted)
 }
 
+spec fn is_one_of(color: Text?, colors: [Text]) -> Bool {
+  if color is some(name) { colors.has(name) } else { colors.is_empty() }
+}
+
 // Returns the color for a screen whose design has `colors`, given the one that was sent. It's none
 // only if the design has none.
 pub fn choose(colors: [Text], sent: Name?) -> Text? {
+  claim succeeds == match sent {
+    some(name) => colors.any(color => names.key(color) == names.key(name))
+    none => colors.is_empty()
+  }
+
+  claim if succeeds { is_one_of(result, colors) }
+  claim if succeeds and result is some(color) {
+    sent is some(name) and names.key(color) == names.key(name)
+  }
+
   name = sent else {
     error.check(colors.is_empty(), "The design has colors, so send one of them as color.")
     return none
@@ -43,12 +57,21 @@ pub fn list(edit tx: Tx, design_id: Int) -> List<Text> {
 
 // Like `choose`, and keeps the design's colors from changing until the commit.
 pub fn lock_and_choose(edit tx: Tx, design_id: Int, sent: Name?) -> Text? {
+  claim before list(_, _) { access.lock_design(_, design_id) returned some(_) }
+  claim if succeeds {
+    any list(_, listed_id) returned found { listed_id == design_id and is_one_of(result, found) }
+  }
+
   _ = row.required(access.lock_design(edit tx, design_id))
   choose(list(edit tx, design_id), sent)
 }
 
 // Fails with 404 if there's no such design.
 pub fn replace_all(edit tx: Tx, manager: Manager, design_id: Int, wanted: Colors) {
+  // Nothing is written until the colors that go were found to be unused, under the design's lock.
+  claim before is_any_in_use(_, _, _) { access.lock_design(_, design_id) returned some(_) }
+  claim before db.Db.write() { is_any_in_use(_, design_id, _) returned false }
+
   _ = error.found(access.lock_design(edit tx, design_id))
   stored = list(edit tx, design_id)
   kept = respell(wanted, stored)

@@ -88,6 +88,16 @@ fn move_screen(mover: Mover, edit tx: Tx, id: Int, move: Move) -> Outcome {
       }
   }
 
+  // An exposure's color was chosen under its design's lock. Any other move's is the screen's own.
+  claim before save_move(_, _, saved_screen, _, saved_color) {
+    match move.design_id {
+      some(design_id) => any colors.lock_and_choose(_, locked_id, sent) returned chosen {
+        locked_id == design_id and sent == move.color and chosen == saved_color
+      }
+      none => saved_color == saved_screen.color
+    }
+  }
+
   // The reply is what the rules say of the screen that was asked for, and of its reorders.
   claim if succeeds {
     any lock_holds(_, checked) returned found {

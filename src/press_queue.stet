@@ -60,7 +60,33 @@ fn best_screens(now: Moment) -> sql.Rows<Usable> {
 data Entry { color: Text?, screen_id: Int?, label: Text?, ready_at: Moment? }
 Entry is Json { writes_null = true }
 
+spec fn fits(screen: Usable, design_id: Int, color: Text?) -> Bool {
+  screen.design_id == design_id and screen.color == color
+}
+
+// It has been printed from, or a worker who tried wouldn't be told to wait.
+spec fn can_print(screen: Usable, now: Moment) -> Bool {
+  screen.condition.stage is :printed
+    or stages.refusal(screen.condition, false, screen.condition.stage.next(), now) is none
+}
+
 fn entry_for(design_id: Int, color: Text?, best: [Usable], now: Moment) -> Entry {
+  claim result.color == color
+  claim (result.screen_id is none) == every screen in best { not fits(screen, design_id, color) }
+  claim if result.screen_id is none { result.label is none and result.ready_at is none }
+  claim if result.screen_id is some(id) {
+    any screen in best {
+      fits(screen, design_id, color)
+        and screen.id == id
+        and result.label == screen.label
+        and (result.ready_at is none) == can_print(screen, now)
+        and if result.ready_at is some(at) {
+          stages.refusal(screen.condition, false, screen.condition.stage.next(), now)
+            == some(:still_drying(at))
+        }
+    }
+  }
+
   screen = best.first_where(screen => screen.design_id == design_id and screen.color == color)
     else return Entry { color, screen_id: none, label: none, ready_at: none }
 
@@ -87,6 +113,31 @@ data QueuedOrder {
 QueuedOrder is Json { writes_null = true }
 
 fn Pending.queued(self, best: [Usable], now: Moment) -> QueuedOrder {
+  claim result.order_id == @id
+  claim if @colors.is_empty() {
+    result.screens == [entry_for(@design_id, none, best, now)]
+  } else {
+    result.screens == @colors.map(color => entry_for(@design_id, color, best, now))
+  }
+
+  claim (result.status is :missing) == result.screens.any(entry => entry.screen_id is none)
+  claim (result.status is :ready)
+    == result.screens.all(entry => entry.screen_id is not none and entry.ready_at is none)
+  claim (result.status is :drying) == (result.ready_at is not none)
+  claim if result.ready_at is some(latest) {
+    result.screens.any(entry => entry.ready_at == latest) and every entry in result.screens {
+      if entry.ready_at is some(at) { at <= latest }
+    }
+  }
+
+  // The harm: the press is set up for an order, and one of its screens is gone or wet.
+  claim if result.status is :ready {
+    (any screen in best { screen.design_id == @design_id and can_print(screen, now) })
+      and every color in @colors {
+        any screen in best { fits(screen, @design_id, color) and can_print(screen, now) }
+      }
+  }
+
   needed: List<Text?> = if @colors.is_empty() { [none] } else { @colors.map(color => some(color)) }
   screens = needed.map(color => entry_for(@design_id, color, best, now))
   is_missing = screens.any(entry => entry.screen_id is none)
@@ -150,6 +201,18 @@ fn show_queue(
   filter: Filter,
   paging: Paging,
 ) -> Page<QueuedOrder> {
+  // The page has each order that was found, in that order, judged by the screens that were found.
+  claim if succeeds {
+    any db.Tx.page<Pending>(_, _, _, _) returned found {
+      any db.Tx.all<Usable>(_, _) returned best {
+        any db.Tx.one<Moment>(_, _) returned some(now) {
+          result.items == found.items.map(order => order.queued(best, now))
+            and result.next == found.next
+        }
+      }
+    }
+  }
+
   now = row.required(tx.one<Moment>("select date_trunc('milliseconds', clock_timestamp())"))
   page = tx.page<Pending>(filter.orders(now), "id", paging.page())
   design_ids = page.items.map(order => order.design_id)

@@ -19,6 +19,13 @@ pub fn add_routes(edit router: http.Router<Bearer>) {
 data NewColor is Json { color: Name? }
 
 fn correct_color(manager: Manager, edit tx: Tx, id: Int, new: NewColor) -> ScreenView {
+  // Nothing is written until the color has been checked against the locked screen's design.
+  claim before db.Db.write() {
+    any lock_stencil(_, _, locked_id) returned design_id {
+      locked_id == id and colors.lock_and_choose(_, design_id, new.color) returned _
+    }
+  }
+
   all = access.screens_for_manager(manager)
   design_id = lock_stencil(edit tx, all, id)
   color = colors.lock_and_choose(edit tx, design_id, new.color)
