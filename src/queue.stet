@@ -10,7 +10,9 @@ import ./inputs { Paging }
 import ./stages { Condition, WashStatus }
 
 pub fn add_routes(edit router: http.Router<Bearer>) {
-  router.read("GET /reclaim-queue", show_queue)
+  // A page lists every reorder under each screen that it holds, which can come to tens of
+  // megabytes.
+  router.with(http.Options { cpu: 1s }, group => group.read("GET /reclaim-queue", show_queue))
 }
 
 data Printed is Row {
