@@ -1,5 +1,5 @@
 #!/usr/bin/env python3
-"""Runs two copies of the built server on one database, races them, and fills a large queue."""
+"""Runs two copies of the built server on one database, races them, and fills both queues."""
 import http.client
 import json
 import os
@@ -13,6 +13,7 @@ PORTS = [int(os.environ["PORT"]), int(os.environ["PORT"]) + 1]
 RACES = 150
 SCREENS = 300
 REORDERS = 300
+DESIGNS = 101
 
 
 def call(copy, method, path, body=None):
@@ -91,6 +92,69 @@ def race_twins(number):
         assert answers == [(201, None), (409, f"{field}_taken")], answers
 
 
+def race_colors(number):
+    """A manager leaves out a color as a screen is exposed as it, or corrected to it."""
+    design = ok("POST", "/designs", {"name": f"colors {number}", "colors": ["Gold", "Teal"]})["id"]
+    path = f"/screens/{ok('POST', '/screens', {'label': f'colors {number}'})['id']}"
+    ok("POST", f"{path}/moves", {"to": "coated"})
+    request = ("POST", f"{path}/moves", {"to": "exposed", "design_id": design, "color": "Teal"})
+    if number % 2:
+        ok("POST", f"{path}/moves", {"to": "exposed", "design_id": design, "color": "Gold"})
+        request = ("PUT", f"{path}/color", {"color": "Teal"})
+    start = threading.Barrier(2)
+
+    def send(copy, delay, request):
+        start.wait()
+        time.sleep(delay)  # so that each side wins some
+        return call(copy, *request)[0]
+
+    with ThreadPoolExecutor(2) as pool:
+        change = ("PUT", f"/designs/{design}/colors", {"colors": ["Gold"]})
+        manager = pool.submit(send, 0, number % 5 / 1000, change)
+        worker = pool.submit(send, 1, 0, request)
+
+    is_teal = ok("GET", path)["color"] == "Teal"
+    answers = manager.result(), worker.result()
+    assert answers == ((409, 200) if is_teal else (200, 400)), answers
+    return is_teal
+
+
+def read_all(path):
+    entries, after = [], ""
+    while after is not None:
+        page = ok("GET", f"{path}after={after}")
+        entries += page["items"]
+        after = page.get("next")
+    return entries
+
+
+def fill_and_read_press_queue():
+    """Over a page of orders each need 12 screens of their own, and every name is at its longest."""
+    colors = [f"{n:02}" + "👕" * 198 for n in range(12)]
+
+    def ready_order(number):
+        name = f"{number:03}" + "🖌" * 197
+        design = ok("POST", "/designs", {"name": name, "colors": colors})["id"]
+        screens = []
+        for color in colors:
+            screen = ok("POST", "/screens", {"label": color[:2] + name[:198]})["id"]
+            ok("POST", f"/screens/{screen}/moves", {"to": "coated"})
+            ok("POST", f"/screens/{screen}/moves", {"to": "exposed", "design_id": design, "color": color})
+            screens.insert(0, screen)
+        ok("PUT", f"/designs/{design}/colors", {"colors": colors[::-1]})
+        return ok("POST", "/orders", {"customer": name, "design_id": design})["id"], screens
+
+    with ThreadPoolExecutor(8) as pool:
+        expected = dict(pool.map(ready_order, range(DESIGNS)))
+
+    entries = read_all("/press-queue?status=ready&")
+    assert [entry["order_id"] for entry in entries] == sorted(expected)
+    for entry in entries:
+        assert [need["color"] for need in entry["screens"]] == colors[::-1]
+        assert [need["screen_id"] for need in entry["screens"]] == expected[entry["order_id"]]
+    assert [design["colors"] for design in read_all("/designs?")] == [colors[::-1]] * DESIGNS
+
+
 def fill_and_read_queue(already_held):
     """Every screen is held by every reorder, and each customer's name is as long as it can be."""
     design = ok("POST", "/designs", {"name": "👕" * 200})["id"]
@@ -99,12 +163,7 @@ def fill_and_read_queue(already_held):
         list(pool.map(lambda n: printed_screen(f"screen {n}", design), range(SCREENS)))
         list(pool.map(lambda n: ok("POST", "/orders", reorder, copy=n % 2), range(REORDERS)))
 
-    entries, after = [], ""
-    while after is not None:
-        page = ok("GET", f"/reclaim-queue?after={after}")
-        entries += page["items"]
-        after = page.get("next")
-
+    entries = read_all("/reclaim-queue?")
     assert len({entry["screen_id"] for entry in entries}) == len(entries) == already_held + SCREENS
     for entry in entries:
         assert entry["status"] == "held"
@@ -127,6 +186,9 @@ def main():
         for stage in ("clean", "coated", "exposed", "printed"):
             ok("PUT", f"/drying-times/{stage}", {"seconds": 0})
 
+        fill_and_read_press_queue()
+        teal = sum(race_colors(number) for number in range(RACES))
+        print(f"The screen got its color first in {teal} of {RACES} races.")
         held = sum(race(number) for number in range(RACES))
         print(f"The reorder came first in {held} of {RACES} races.")
         for number in range(RACES):
