@@ -22,6 +22,7 @@ fn set_up_crew(name: Str) -> Customer {
   _ = set_colors(design, ["{name} red", "{name} navy"], manager)
   screen = given_printed("{name} 3", design, "{name} red")
   _ = (set_color(screen, "{name} navy", manager), set_spoiled(screen, true, worker))
+  _ = given_screen("{name} 4")  // so that the search has a clean screen to coat
   for list in ["/reclaim-queue", "/press-queue", "/screens/{screen}/history"] {
     _ = worker.get("{list}?after={worker.get("{list}?limit=1").text_at("next")}")
   }
