@@ -1,6 +1,6 @@
 # Screen Reclaim Queue
 
-An HTTP service on Postgres that tracks a print shop's mesh screens. It enforces drying times, and keeps a screen from being washed while a reorder needs it. A screen goes round four stages, and the last move is reclaiming it:
+An HTTP service on Postgres that tracks a print shop's mesh screens. It enforces drying times, keeps a screen from being washed while a reorder needs it, and shows which screens each order still needs. A screen goes round four stages, and the last move is reclaiming it:
 
     clean → coated → exposed → printed → clean
 
@@ -13,7 +13,7 @@ Postgres 14 or later has to be installed. This builds the server, and runs it at
     stet build
     sh kit/bin/with-database tmp/main &
 
-In production, build it with `stet release`, and set `ADMIN_TOKEN`, `DATABASE_URL`, and if you need them `HOST`, `PORT` and `HOSTS` (the names that it answers to). It creates its own tables, and several copies can share a database. At startup it indexes any names that an earlier release stored, at a few thousand a second. A copy of that release still accepts look-alike names for as long as it runs.
+In production, build it with `stet release`, and set `ADMIN_TOKEN`, `DATABASE_URL`, and if you need them `HOST`, `PORT` and `HOSTS` (the names that it answers to). It creates its own tables, and several copies can share a database. At startup it indexes any names that an earlier release stored, at a few thousand a second. A copy of that release still accepts look-alike names for as long as it runs. Stop any copy from before colors too: it exposes screens without one, and the database refuses it if it moves a screen that has one or reclaims a spoiled one.
 
 `ADMIN_TOKEN` signs in the first manager, who gives everyone else a token. Once the server is up:
 
@@ -21,18 +21,19 @@ In production, build it with `stet release`, and set `ADMIN_TOKEN`, `DATABASE_UR
 
     call $ADMIN_TOKEN /accounts --json '{"name": "Ann", "role": "worker"}'
     ANN=$(call $ADMIN_TOKEN /accounts/2/token -X POST | cut -d '"' -f 4)
-    call $ADMIN_TOKEN /designs --json '{"name": "Fun Run"}'
+    call $ADMIN_TOKEN /designs --json '{"name": "Fun Run", "colors": ["White", "Red"]}'
     call $ADMIN_TOKEN /screens --json '{"label": "A1"}'
 
     call $ANN /screens/1/moves --json '{"to": "coated"}'
-    call $ANN /screens/1/moves --json '{"to": "exposed", "design_id": 1}'   # 409, with ready_at
+    call $ANN /screens/1/moves --json '{"to": "exposed", "design_id": 1, "color": "Red"}'   # 409, with ready_at
 
     call $ADMIN_TOKEN /drying-times/coated -X PUT --json '{"seconds": 0}'
     call $ADMIN_TOKEN /drying-times/exposed -X PUT --json '{"seconds": 0}'
-    call $ANN /screens/1/moves --json '{"to": "exposed", "design_id": 1}'
+    call $ANN /screens/1/moves --json '{"to": "exposed", "design_id": 1, "color": "Red"}'
     call $ANN /screens/1/moves --json '{"to": "printed"}'
 
     call $ADMIN_TOKEN /orders --json '{"customer": "Harriers", "design_id": 1, "is_reorder": true}'
+    call $ANN /press-queue                                                  # White is missing
     call $ANN /reclaim-queue                                                # A1 is held by Harriers
     call $ANN /screens/1/moves --json '{"to": "clean"}'                     # 409, with held_by
     call $ADMIN_TOKEN /orders/1/fulfill -X POST
@@ -43,12 +44,16 @@ All but `GET /healthz` need a bearer token.
 
 | Route | Who | Takes or gives |
 |-|-|-|
-| `GET /reclaim-queue` | anyone | Each printed screen, with its `status` (`washable`, `drying` or `held`, in that order), `ready_at` and `held_by` |
-| `POST /screens/:id/moves` | anyone | `to`, and a `design_id` if that's `exposed` |
+| `GET /reclaim-queue` | anyone | Each printed screen, with its `color`, `spoiled`, `status` (`washable`, `drying` or `held`, in that order), `ready_at` and `held_by` |
+| `GET /press-queue` | anyone | Each pending order, with its `status` (`ready`, `drying` or `missing`), `ready_at` and `screens`, which has a `color`, `screen_id`, `label` and `ready_at` for each color. It takes `?status=` and `?design_id=` |
+| `POST /screens/:id/moves` | anyone | `to`. If that's `exposed`, a `design_id` too, and a `color` if the design has any |
+| `PUT /screens/:id/spoiled` | anyone | `spoiled`, true or false |
 | `GET /screens`, `/screens/:id`, `/screens/:id/history` | anyone | The list takes `?stage=`. A screen's `ready_at` is null once it's dry |
 | `GET /orders`, `/orders/:id` | anyone | The list takes `?status=` (`pending`, `fulfilled` or `canceled`) and `?design_id=` |
 | `GET /designs`, `/drying-times`, `/me` | anyone | |
-| `POST /screens`, `POST /designs` | managers | A screen's `label`, or a design's `name` |
+| `POST /screens`, `POST /designs` | managers | A screen's `label`, or a design's `name` and optionally its `colors`, up to 12 in printing order |
+| `PUT /designs/:id/colors` | managers | `colors`, which replaces the list. Leaving out one that a screen has gets 409, with `color_in_use` |
+| `PUT /screens/:id/color` | managers | `color`, to set or correct a screen's |
 | `POST /orders` | managers | `customer`, `design_id`, and optionally `is_reorder` |
 | `POST /orders/:id/fulfill`, `/orders/:id/cancel` | managers | Either ends a reorder's hold |
 | `PUT /drying-times/:stage` | managers | The `seconds` that a screen has to stay in that stage |
@@ -57,23 +62,28 @@ All but `GET /healthz` need a bearer token.
 
 A refused move gets 409, with the screen's `stage` and `next_stage`, and a `code`: `wrong_stage`, `still_drying` with `ready_at`, or `held` with `held_by`. If the database's clock is set back in the middle of a move, that can get a 409 with only an `error`, and can be tried again.
 
+Both `PUT`s on a screen need it to be exposed or printed, and otherwise get 409, with `no_stencil`. **Once a design is given colors, the screens that it already had don't count in the press queue until each is given its color.** They're still held.
+
 A design's name or a screen's label that matches a stored one gets 409, with `name_taken` or `label_taken`. Case, invisible characters, and the kind or number of spaces between words make no difference. Misspellings aren't caught, and nor are letters of other alphabets that look alike. Twins that were stored earlier stay separate designs, so **a reorder for one doesn't hold the other's screens.**
 
 A body of over 65,536 bytes gets 413.
 
 A list has up to 100 `items`, or `?limit=`. If it has a `next`, pass that as `?after=` for the rest. To retry a write safely, send the same `Idempotency-Key` header each time. A retry of `POST /accounts/:id/token` is the exception, and makes another token.
 
-Each page of the queue is read afresh, so a screen whose hold starts or ends between two pages can be on both or on neither. If thousands of reorders hold a page's screens, use a smaller `limit`.
+Each page of the reclaim queue is read afresh, so a screen whose hold starts or ends between two pages can be on both or on neither. If thousands of reorders hold a page's screens, use a smaller `limit`. The press queue's `?status=` looks at every design that has a pending order, which takes a second or two if there are 20,000.
 
 ## What's proved, and what isn't
 **Proved,** from the stage, times and reorders that were read from the database:
 - A move is allowed exactly when it's to the next stage, the screen has had its drying time, and it doesn't reclaim a screen with a pending reorder.
-- A move to the next stage that comes too early is refused with the first moment at which the screen is dry. The queue and the screen itself show that same time.
+- A move to the next stage that comes too early is refused with the first moment at which the screen is dry. The reclaim queue and the screen itself show that same time.
 - The route for moves saves one only after reading that screen and its design's reorders, and finding it allowed. A refused move writes nothing to the shop's tables.
 - A move that's allowed gets 200. One that's refused gets 409, and its JSON has the right `code`, `stage`, `next_stage` and `ready_at`. If the screen is printed, `held_by` has every reorder that was found, and no other.
-- The queue has each screen that its query found, in that order. It calls one washable exactly when reclaiming it would be allowed, held exactly when it lists a reorder, and otherwise drying.
+- The reclaim queue has each screen that its query found, in that order. It calls one washable exactly when reclaiming it would be allowed, held exactly when it lists a reorder, and otherwise drying.
+- The press queue has each order that its query found, in that order, with an entry for each color. An entry names a screen exactly when one was found with that design and color, and has a `ready_at` exactly when that screen isn't printed and is too wet to move. It's the time that the move would be given.
+- An order is shown as `ready` exactly when every entry has a screen and no `ready_at`, and as `missing` exactly when one has no screen. Otherwise it's `drying`, until its entries' latest time. Leaving out spoiled screens, picking the best of several and `?status=` are only tested.
+- An exposure or a correction is only saved once its color was found among those read under the design's lock, or it has none and none were read. A design's colors are only replaced once, under that lock, the search for a screen with a dropped one has come back empty. Which are dropped, and that search, are only tested.
 - A reclaim asks for its design's lock before it reads the reorders, and an order asks for it before it's saved.
-- Every route but `GET /healthz` needs a token, and every route that writes, apart from a move, needs a manager's.
+- Every route but `GET /healthz` needs a token, and every route that writes, apart from a move and a mark of spoiled, needs a manager's.
 - No request writes until it has asked for its token to be checked again and locked. The admin's is a setting, and is only checked as a request begins.
 - A design or a screen is only saved once the search for a matching name has come back empty. What matches, and that search, are only tested.
 
@@ -83,15 +93,18 @@ The proofs stop at the SQL: they know which calls were made, but not what a stat
 - A screen starts clean, is never deleted and keeps its id. Its stage changes only to the next one, and only after its drying time.
 - A move is dated by the database's clock, between the start of its transaction and the commit. That time doesn't change until the next move.
 - A screen keeps its design from exposure until it's reclaimed, and isn't reclaimed while that design has a pending reorder.
-- Each move adds one row to the history, with its stages, design and time. No other row is added, and none is changed or deleted. So a transaction can move a screen just once.
+- A screen's color is one of its design's. Only an exposed or printed screen has one, or is spoiled.
+- Each move adds one row to the history, with its stages, design, color and time. No other row is added, and none is changed or deleted. So a transaction can move a screen just once.
 - A new order is a reorder if its design already has a first order, or any order with a lower id. An order is never deleted, keeps its design and whether it's a reorder, and stays closed once it's closed.
 
-The database doesn't know who is writing. So plain SQL can still close an order, set a drying time, add a twin, change a name or a label, or record a move as anyone's, and the tables' owner can drop the rules. It can shorten a screen's drying by dating a move from the start of a long transaction. If it gives a history row an id of its own that's too high, that screen's later moves get 500. Rows that were stored before a rule was added aren't checked again, and a screen whose history lacks its last move can be given that row.
+The database doesn't know who is writing. So plain SQL can still close an order, set a drying time, add a twin, change a name or a label, give a design too many colors, clear a screen's color, or record a move as anyone's, and the tables' owner can drop the rules. It can shorten a screen's drying by dating a move from the start of a long transaction. If it gives a history row an id of its own that's too high, that screen's later moves get 500. Rows that were stored before a rule was added aren't checked again, and a screen whose history lacks its last move can be given that row.
 
 **Only tested:**
-- The SQL, including which screens and reorders are found, what a move writes and the queue's order, and the JSON of everything but a refused move. Random sequences of actions are compared with a plain model of the shop: each move's reply, the screens, their histories, and the queue's order, statuses, times and holders.
+- The SQL, including which screens and reorders are found, what a move writes and the queues' order, and the JSON of everything but a refused move. Random sequences of actions are compared with a plain model of the shop: each move's reply, the designs' colors, the screens, their histories, the reclaim queue's order, statuses, times and holders, and the press queue, whole and by each status.
 - That the database's rules refuse what's listed above, and accept a real move.
 - The locks that make a reclaim and a reorder take turns, even if another program enters the reorder. Each is stalled halfway while the other arrives, and two real copies of the server are raced.
+- That a change to a design's colors takes turns with an exposure or a correction, in the same two ways, and that a mark takes turns with a move.
+- That a reorder holds a screen whatever its color, and spoiled or not, and that a design's list of colors is checked and keeps its spellings.
 - Which names match or are blank. Every Unicode character is tried inside a name, and random spellings are entered beside those that an earlier release stored. Twins are also entered at once, by two managers and through two real copies.
 - That a bad request doesn't get 500. Every route but the health check is sent oversized and broken bodies by each kind of caller, and a search generates other requests.
 - Finding whose a token is, and their role, and that only managers list accounts. A read that's under way when its token is revoked can finish.
