@@ -1,7 +1,7 @@
 # Notes
 
 ## Open questions about the spec
-None.
+- What should reclaiming a design do with screens that are held, still drying or only exposed? It was asked to reclaim them all, but rules 1 to 3 forbid that. For now it leaves those, says why, reclaims the rest and gets 200. So a worker has to read the reply before washing anything. The other choice is to refuse the whole request with 409.
 
 ## Rules that must always hold
 1. A screen is never reclaimed while a reorder for its design is pending, even one that was entered after the worker looked at the queue. A hold ends only when its reorder is fulfilled or canceled.
@@ -16,6 +16,8 @@ None.
 10. An order is called ready exactly when each screen that it needs is there, unspoiled and ready to print from.
 11. A screen's color, if it has one, is one of its design's, even when both are changed at once.
 12. A reorder holds every printed screen with its design, whatever its color, and spoiled or not.
+13. A screen is in a design's `reclaimed` list exactly when that request reclaimed it.
+14. Reclaiming a design never touches a screen that has another design, or none.
 
 ## Other rules
 - Managers can move screens too, and a hold or a drying time stops them as it does a worker.
@@ -29,7 +31,7 @@ None.
 - A closed order stays closed. To undo that, enter a reorder.
 - Within each status, the reclaim queue lists the screen that was printed first at the top, and breaks a tie by id.
 - Each page of either queue is read afresh, and a reclaim is always checked anew.
-- Any refused move of a held screen has `held_by`, whatever its `code`.
+- Any refused move of one held screen has `held_by`, whatever its `code`.
 - A screen that's both drying and held is `held` in the reclaim queue. Reclaiming it is refused as `still_drying`, with both `ready_at` and `held_by`.
 - Two designs' names, or two screens' labels, match if they're the same by this rule. Invisible characters (Unicode's default ignorable code points) are left out. Then any run of Unicode white space counts as one space, and none counts at either end. Case is ignored, and so is whether an accented letter was typed as one character or two. A match gets 409, with `name_taken` or `label_taken`.
 - A design's name, a label, an account's name or a customer is blank, and gets 400, if that rule leaves nothing of it. Each is stored and shown as it was typed, and can have up to 200 characters, counting invisible ones.
@@ -52,6 +54,12 @@ None.
 - A screen isn't spoiled at first, or after it's reclaimed. A spoiled one still goes through every stage, and there's no way to scrap it.
 - Only an exposed or printed screen can be marked or given a color, even if it's drying or held. Any other gets 409 with `no_stencil`, whichever color was named.
 - Neither is a move, so the screen's stage, times, history and holds stay as they are.
+
+### Reclaiming a design
+- It reclaims each of the design's screens that a move to clean would, whatever its color, spare or spoiled. Each ends up as after that move, with the same history row.
+- The others stay as they are, and are listed by id in `refused`, each with what that move would have been told. The reorders that hold them are named once, in the reply's own `held_by`. Either field is left out if it would be empty.
+- It gets 200 even if it reclaims nothing. So a retry with the same `Idempotency-Key` gets that reply again, and a new try needs a new key.
+- A screen that's exposed with the design while the request is under way may be in neither list.
 
 ### The press queue
 - It lists every pending order by id, first orders too. An order has an entry for each of its design's colors, in order, or one with a null color if there are none.
