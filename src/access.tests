@@ -7,10 +7,12 @@ import server/test_db
 import server/two_worlds
 import ./shop {
   admin, expose, given_design, given_fun_run, given_printed, given_screen, hire, move, order,
-  reorder, set_color, set_colors, set_spoiled, skip_drying, stall_writes, with_server,
+  reclaim, reorder, set_color, set_colors, set_spoiled, skip_drying, stall_writes, with_server,
 }
 
 with scenarios
+
+const worker_writes: Str = "/screens/:id/moves /screens/:id/spoiled /designs/:id/reclaim"
 
 // The library sets up two of these, but they work in the same shop and share all of its records.
 fn set_up_crew(name: Str) -> Customer {
@@ -23,6 +25,8 @@ fn set_up_crew(name: Str) -> Customer {
   screen = given_printed("{name} 3", design, "{name} red")
   _ = (set_color(screen, "{name} navy", manager), set_spoiled(screen, true, worker))
   _ = given_screen("{name} 4")  // so that the search has a clean screen to coat
+  finished = given_design("{name} job")
+  _ = (given_printed("{name} 5", finished), reclaim(worker, finished))
   for list in ["/reclaim-queue", "/press-queue", "/screens/{screen}/history"] {
     _ = worker.get("{list}?after={worker.get("{list}?limit=1").text_at("next")}")
   }
@@ -30,7 +34,7 @@ fn set_up_crew(name: Str) -> Customer {
   Customer {
     people: [manager, worker],
     refused: [
-      (worker, "POST PUT PATCH DELETE /* except /screens/:id/moves /screens/:id/spoiled"),
+      (worker, "POST PUT PATCH DELETE /* except {worker_writes}"),
       (worker, "GET /accounts"),
       (anonymous(), "/* except /healthz"),
     ],
@@ -96,16 +100,17 @@ test "nothing that a worker or a manager is sent depends on someone else's token
     skip_drying()
     _ = set_colors(1, ["Red", "Navy"])
     screen = given_printed("A2", 1, "Red")
-    _ = (set_color(screen, "Navy", meg), set_spoiled(screen, true, ann))
+    _ = (set_color(screen, "Navy", meg), set_spoiled(screen, true, ann), reclaim(ann, 1))
   })
 }
 
-const writes: [(Str, Str, Str); 13] = [
+const writes: [(Str, Str, Str); 14] = [
   ("POST", "/accounts", `{"name":"spare","role":"manager"}`),
   ("POST", "/accounts/2/token", `{}`),
   ("DELETE", "/accounts/2/token", `{}`),
   ("POST", "/designs", `{"name":"Chess Club"}`),
   ("PUT", "/designs/1/colors", `{"colors":["Red","Gold"]}`),
+  ("POST", "/designs/2/reclaim", `{}`),
   ("PUT", "/drying-times/coated", `{"seconds":1}`),
   ("POST", "/screens", `{"label":"A3"}`),
   ("POST", "/screens/1/moves", `{"to":"coated"}`),
@@ -125,6 +130,7 @@ test "no write is saved once its token has been revoked or replaced, even if it 
     skip_drying()
     design = given_fun_run()
     _ = (given_screen("A1"), given_printed("A2", design, "Red"), reorder("Harriers", design))
+    _ = given_printed("B1", given_design("Bake Sale"))
     lists = ["/accounts", "/designs", "/drying-times", "/screens", "/orders"]
     before = lists.map(list => admin().get(list).body)
 

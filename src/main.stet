@@ -22,8 +22,8 @@ import ./queue
 import ./screens
 import ./stencils
 
-// No route saves a move without the checks that `move_screen` makes.
-claim never uses moves.save_move except [moves.move_screen]
+// No route saves a move without the checks that these two make.
+claim never uses moves.save_move except [moves.move_screen, moves.reclaim_design]
 
 // No request writes until it holds its token, so none can save anything after that's revoked.
 claim before db.Db.write() inside http.run_route, names.fill_keys {
@@ -36,12 +36,13 @@ claim before names.fill_keys() { http.serve never called }
 
 fn add_routes(edit router: http.Router<Bearer>) {
   // Every route but the health check needs a token, and the only changes that a worker may ask for
-  // are a move and a mark of spoiled. This covers routes that are added later.
+  // are a move, a design's reclaim and a mark of spoiled. This covers routes that are added later.
   claim before http.Router.adds(_, route, _) {
     route.entry is :staff
       or (route.entry is :credential
         and (not route.writes
           or route.text == "POST /screens/:id/moves"
+          or route.text == "POST /designs/:id/reclaim"
           or route.text == "PUT /screens/:id/spoiled"))
       or (route.text == "GET /healthz" and not route.writes)
   }

@@ -1,5 +1,5 @@
-// Moving a screen to its next stage. A move locks all that it depends on before reading it, so
-// what it has checked is still true when it commits.
+// Moving a screen to its next stage, and reclaiming a design's screens together. A move locks all
+// that it depends on before reading it, so what it has checked is still true when it commits.
 import error
 import json { Json }
 import server/db { Tx }
@@ -14,6 +14,7 @@ import ./stages { Refusal, Stage }
 
 pub fn add_routes(edit router: http.Router<Bearer>) {
   router.change("POST /screens/:id/moves", move_screen)
+  router.change("POST /designs/:id/reclaim", reclaim_design)
 }
 
 // The caller names the stage, so two workers who make the same move don't move the screen twice.
@@ -221,4 +222,44 @@ fn explain(refusal: Refusal, screen: Screen, take held_by: List<Hold>) -> Refuse
     ready_at,
     held_by: if held_by.is_empty() { none } else { held_by },
   }
+}
+
+// ## Reclaiming a design's screens
+
+data DesignReclaimed is Json { reclaimed: List<ScreenView> }
+
+// Reclaims each of the design's screens that a move would, and leaves the others as they are.
+fn reclaim_design(mover: Mover, edit tx: Tx, id: Int) -> DesignReclaimed {
+  _ = error.found(tx.one<Int>("select id from {access.designs()} where id = {id}"))
+  locked = lock_screens_of(edit tx, mover, id)
+  held_by = lock_holds_on_any(edit tx, locked, id)
+
+  washable = locked.filter(screen => reclaim_refusal(screen, held_by) is none)
+  for screen in washable {
+    save_move(edit tx, mover, screen, Move { to: :clean }, screen.color)
+  }
+
+  washed = screens.find_all(edit tx, washable.map(screen => screen.id.value))
+  DesignReclaimed { reclaimed: washed.map(screen => screen.view()) }
+}
+
+fn reclaim_refusal(screen: Screen, held_by: [Hold]) -> Refusal? {
+  stages.refusal(screen.condition, not held_by.is_empty(), :clean, screen.now)
+}
+
+// Like `lock_screen`, for each screen that has the design, in order of id. Postgres leaves out one
+// that loses the design while this waits for it. They're read by id and not by design, since one
+// that has been exposed meanwhile isn't locked.
+fn lock_screens_of(edit tx: Tx, mover: Mover, design_id: Int) -> List<Screen> {
+  ids = tx.all<Int>("""
+    select id from {access.screens_to_move(mover)} where design_id = {design_id}
+    order by id for update
+    """)
+  access.lock_drying_time(edit tx, :printed)
+  screens.find_all(edit tx, ids)
+}
+
+fn lock_holds_on_any(edit tx: Tx, locked: [Screen], design_id: Int) -> List<Hold> {
+  if not locked.any(screen => screen.condition.stage is :printed) { return [] }
+  holds.lock_and_list(edit tx, design_id)
 }

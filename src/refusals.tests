@@ -116,7 +116,7 @@ test "on every route, a body that can't be taken gets 401, 403 or its own status
       is_for_workers = if method == "GET" {
         pattern != "/accounts"
       } else {
-        pattern == "/screens/:id/moves" or pattern == "/screens/:id/spoiled"
+        pattern is "/screens/:id/moves" | "/screens/:id/spoiled" | "/designs/:id/reclaim"
       }
 
       deserved: List<(TestClient, Int)> = [

@@ -40,6 +40,11 @@ pub fn rows() -> sql.Rows<Screen> {
 
 pub fn find(edit tx: Tx, id: Int) -> Screen { error.found(tx.find<Screen>(rows(), id)) }
 
+// In order of id.
+pub fn find_all(edit tx: Tx, ids: [Int]) -> List<Screen> {
+  tx.all<Screen>("select * from {rows()} where id = any({ids}) order by id")
+}
+
 pub data ScreenView {
   id: Id<Screens>,
   label: Text,

@@ -85,6 +85,8 @@ pub fn expose(by: TestClient, screen: Int, design: Int, color: Str? = none) -> R
   by.post("/screens/{screen}/moves", body.finish())
 }
 
+pub fn reclaim(by: TestClient, design: Int) -> Reply { by.post("/designs/{design}/reclaim", "") }
+
 pub fn order(customer: Str, design: Int) -> Reply {
   admin().post("/orders", json.object().put("customer", customer).put("design_id", design).finish())
 }

@@ -1,0 +1,146 @@
+// Reclaiming a design's screens in one request.
+import server/scenarios { Reply, TestClient, anonymous }
+import ./shop {
+  admin, column, expose, given_coated, given_design, given_fun_run, given_printed, given_screen,
+  hire, move, order, reclaim, reorder, set_drying, set_spoiled, skip_drying, with_server,
+}
+
+with scenarios
+
+const fun_run = 1
+const a1 = 1
+const a2 = 2
+const a3 = 3
+
+fn print_as(screen: Int, color: Str) {
+  _ = (move(admin(), screen, "coated"), expose(admin(), screen, fun_run, color))
+  expect move(admin(), screen, "printed").status() == 200
+}
+
+// Fun Run has a printed screen for each of its colors, and they weren't printed in order of id.
+fn with_job(scene: fn(TestClient)) {
+  with_server(() => {
+    skip_drying()
+    _ = (given_fun_run(), given_screen("A1"), given_screen("A2"), given_screen("A3"))
+    for (screen, color) in [(a3, "Navy"), (a1, "White"), (a2, "Red")] { print_as(screen, color) }
+    scene(hire("Ann"))
+  })
+}
+
+fn labels(reply: Reply, list: Str = "reclaimed") -> Text {
+  expect reply.status() == 200
+  column(reply, list, "label").join(" ").replace("\"", "")
+}
+
+fn history_size(screen: Int) -> Int {
+  admin().get("/screens/{screen}/history").int_at("items.size")
+}
+
+// All that's shown of these screens, with their histories.
+fn records(screens: [Int]) -> List<Text> {
+  screens.map(id => admin().get("/screens/{id}").body + admin().get("/screens/{id}/history").body)
+}
+
+test "a design's screens are reclaimed in order of id, each as a move would leave it" {
+  with_job(ann => {
+    _ = order("Harriers", fun_run)
+    set_drying("clean", 1h)
+    before = (ann.get("/designs").body, ann.get("/orders").body)
+
+    reply = reclaim(ann, fun_run)
+    expect labels(reply) == "A1 A2 A3"
+    for at, color in ["White", "Red", "Navy"] {
+      (shown, history) = (ann.get("/screens/{at + 1}"), ann.get("/screens/{at + 1}/history"))
+      expect reply.json_at("reclaimed.{at}") == shown.body
+      expect shown.text_at("stage") == "clean" and shown.is_time_near("ready_at", 1h)
+      expect shown.json_at("design_id") == "null" and shown.json_at("color") == "null"
+
+      expect history.int_at("items.size") == 4 and history.int_at("items.3.design_id") == fun_run
+      expect ["from_stage", "to_stage", "moved_by_name", "color", "moved_at"].map(
+        field => history.text_at("items.3.{field}")
+      ) == ["printed", "clean", "Ann", color, shown.text_at("moved_at")]
+    }
+
+    expect ann.get("/reclaim-queue").int_at("items.size") == 0
+    expect (ann.get("/designs").body, ann.get("/orders").body) == before
+  })
+}
+
+test "spare and spoiled screens are reclaimed too, and no other design's" {
+  with_job(ann => {
+    _ = (given_printed("A4", fun_run, "Red"), set_spoiled(a2, true))
+    chess = given_design("Chess Club")
+    others = [given_printed("B1", chess), given_coated("C1")]
+    before = records(others)
+
+    reply = reclaim(ann, fun_run)
+    expect labels(reply) == "A1 A2 A3 A4"
+    expect column(reply, "reclaimed", "spoiled") == ["false", "false", "false", "false"]
+    expect records(others) == before
+    expect labels(reclaim(hire("Meg", "manager"), chess)) == "B1"
+  })
+}
+
+test "reclaiming a design needs a token and a design, and a second time finds nothing" {
+  with_job(ann => {
+    before = records([a1, a2, a3])
+    expect reclaim(anonymous(), fun_run).status() == 401 and reclaim(ann, 999).status() == 404
+    expect records([a1, a2, a3]) == before
+
+    expect labels(reclaim(ann, fun_run)) == "A1 A2 A3"
+    again = reclaim(ann, fun_run)
+    expect again.status() == 200 and again.body == `{"reclaimed":[]}`
+    expect [a1, a2, a3].all(screen => history_size(screen) == 4)
+  })
+}
+
+test "a retry gets the first reply, and leaves a screen that has been printed again" {
+  with_job(ann => {
+    keyed = ann.with_header("idempotency-key", "k")
+    first = reclaim(keyed, fun_run)
+    print_as(a1, "White")
+
+    retry = reclaim(keyed, fun_run)
+    expect labels(retry) == "A1 A2 A3" and retry.body == first.body
+    expect ann.get("/screens/{a1}").text_at("stage") == "printed" and history_size(a1) == 7
+  })
+}
+
+test "more screens than a page holds are reclaimed in one reply" {
+  set_time_limit(120s)
+  with_job(ann => {
+    for n in 4..=150 { _ = given_printed("A{n}", fun_run, "White") }
+    expect column(reclaim(ann, fun_run), "reclaimed", "id") == List.filled_by(150, i => "{i + 1}")
+    expect ann.get("/reclaim-queue").int_at("items.size") == 0
+  })
+}
+
+// ## Screens that can't be reclaimed
+
+test "a reorder holds all of a design's screens, spoiled or not, until it's closed" {
+  with_job(ann => {
+    _ = (set_spoiled(a2, true), reorder("Harriers", fun_run))
+    before = records([a1, a2, a3])
+    for by in [ann, admin()] { expect labels(reclaim(by, fun_run)) == "" }
+    expect records([a1, a2, a3]) == before
+
+    _ = admin().post("/orders/1/fulfill", "")
+    expect labels(reclaim(ann, fun_run)) == "A1 A2 A3"
+  })
+}
+
+test "a screen that's drying or only exposed is left, and the rest are reclaimed" {
+  with_job(ann => {
+    scenarios.move_clock(1h)
+    (wet, exposed) = (given_printed("A4", fun_run, "Red"), given_coated("A5"))
+    _ = expose(ann, exposed, fun_run, "Red")
+    set_drying("printed", 1h)
+    before = records([wet, exposed])
+
+    expect labels(reclaim(ann, fun_run)) == "A1 A2 A3"
+    expect records([wet, exposed]) == before
+
+    scenarios.move_clock(1h)
+    expect labels(reclaim(ann, fun_run)) == "A4"
+  })
+}
