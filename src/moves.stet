@@ -1,11 +1,13 @@
 // Moving a screen to its next stage, and reclaiming a design's screens together. A move locks all
 // that it depends on before reading it, so what it has checked is still true when it commits.
 import error
+import format { Flat }
 import json { Json }
 import server/db { Tx }
 import server/http
+import server/row_ids { Id }
 import server/verbs { Verbs }
-import ./access { Bearer, Mover }
+import ./access { Bearer, Mover, Screens }
 import ./colors
 import ./holds { Hold }
 import ./names { Name }
@@ -226,9 +228,17 @@ fn explain(refusal: Refusal, screen: Screen, take held_by: List<Hold>) -> Refuse
 
 // ## Reclaiming a design's screens
 
-data DesignReclaimed is Json { reclaimed: List<ScreenView> }
+// The same reorders hold all of a design's printed screens, so they're named once, and not under
+// each. A list that's none is left out.
+data DesignReclaimed is Json {
+  reclaimed: List<ScreenView>,
+  refused: List<RefusedScreen>?,
+  held_by: List<Hold>?,
+}
 
-// Reclaims each of the design's screens that a move would, and leaves the others as they are.
+data RefusedScreen is Json { screen_id: Id<Screens>, label: Text, why: Flat<Refused> }
+
+// Reclaims each of the design's screens that a move would, and says why it leaves the others.
 fn reclaim_design(mover: Mover, edit tx: Tx, id: Int) -> DesignReclaimed {
   _ = error.found(tx.one<Int>("select id from {access.designs()} where id = {id}"))
   locked = lock_screens_of(edit tx, mover, id)
@@ -240,11 +250,25 @@ fn reclaim_design(mover: Mover, edit tx: Tx, id: Int) -> DesignReclaimed {
   }
 
   washed = screens.find_all(edit tx, washable.map(screen => screen.id.value))
-  DesignReclaimed { reclaimed: washed.map(screen => screen.view()) }
+  refused = locked.filter_map(screen => explain_if_refused(screen, held_by))
+  DesignReclaimed {
+    reclaimed: washed.map(screen => screen.view()),
+    refused: if refused.is_empty() { none } else { refused },
+    held_by: if held_by.is_empty() { none } else { held_by },
+  }
 }
 
 fn reclaim_refusal(screen: Screen, held_by: [Hold]) -> Refusal? {
   stages.refusal(screen.condition, not held_by.is_empty(), :clean, screen.now)
+}
+
+fn explain_if_refused(screen: Screen, held_by: [Hold]) -> RefusedScreen? {
+  refusal = try reclaim_refusal(screen, held_by)
+  RefusedScreen {
+    screen_id: screen.id,
+    label: screen.label,
+    why: Flat(explain(refusal, screen, [])),
+  }
 }
 
 // Like `lock_screen`, for each screen that has the design, in order of id. Postgres leaves out one

@@ -1,5 +1,5 @@
 // Reclaiming a design's screens in one request.
-import server/scenarios { Reply, TestClient, anonymous }
+import server/scenarios { Reply, TestClient, anonymous, move_clock }
 import ./shop {
   admin, column, expose, given_coated, given_design, given_fun_run, given_printed, given_screen,
   hire, move, order, reclaim, reorder, set_drying, set_spoiled, skip_drying, with_server,
@@ -121,7 +121,12 @@ test "a reorder holds all of a design's screens, spoiled or not, until it's clos
   with_job(ann => {
     _ = (set_spoiled(a2, true), reorder("Harriers", fun_run))
     before = records([a1, a2, a3])
-    for by in [ann, admin()] { expect labels(reclaim(by, fun_run)) == "" }
+    for reply in [reclaim(ann, fun_run), reclaim(admin(), fun_run)] {
+      expect labels(reply) == "" and labels(reply, "refused") == "A1 A2 A3"
+      expect column(reply, "refused", "code").all(code => code == `"held"`)
+      expect reply.json_at("held_by") == `[{"order_id":1,"customer":"Harriers"}]`
+    }
+
     expect records([a1, a2, a3]) == before
 
     _ = admin().post("/orders/1/fulfill", "")
@@ -129,18 +134,45 @@ test "a reorder holds all of a design's screens, spoiled or not, until it's clos
   })
 }
 
-test "a screen that's drying or only exposed is left, and the rest are reclaimed" {
+test "a screen that's drying or only exposed is told why it's left, and the rest are reclaimed" {
   with_job(ann => {
-    scenarios.move_clock(1h)
+    move_clock(1h)
     (wet, exposed) = (given_printed("A4", fun_run, "Red"), given_coated("A5"))
     _ = expose(ann, exposed, fun_run, "Red")
     set_drying("printed", 1h)
     before = records([wet, exposed])
 
-    expect labels(reclaim(ann, fun_run)) == "A1 A2 A3"
+    reply = reclaim(ann, fun_run)
+    expect labels(reply) == "A1 A2 A3" and labels(reply, "refused") == "A4 A5"
+    expect column(reply, "refused", "code") == [`"still_drying"`, `"wrong_stage"`]
+    expect reply.text_at("refused.0.ready_at") == ann.get("/screens/{wet}").text_at("ready_at")
+    expect reply.text_at("refused.1.next_stage") == "printed" and not reply.contains("held_by")
     expect records([wet, exposed]) == before
 
-    scenarios.move_clock(1h)
+    move_clock(1h)
     expect labels(reclaim(ann, fun_run)) == "A4"
+  })
+}
+
+test "a screen that's both drying and held is given its time, and its reorders are named" {
+  with_job(ann => {
+    set_drying("printed", 1h)
+    _ = reorder("Harriers", fun_run)
+    (reply, moved) = (reclaim(ann, fun_run), move(ann, a1, "clean"))
+    expect reply.text_at("refused.0.code") == "still_drying"
+    expect reply.json_at("refused.0.ready_at") == moved.json_at("ready_at")
+    expect reply.json_at("held_by") == moved.json_at("held_by")
+  })
+}
+
+test "a reorder isn't named if its design has no printed screen to hold" {
+  with_job(ann => {
+    chess = given_design("Chess Club")
+    _ = reorder("Knights", chess)
+    expect reclaim(ann, chess).body == `{"reclaimed":[]}`
+
+    _ = expose(ann, given_coated("B1"), chess)
+    reply = reclaim(ann, chess)
+    expect labels(reply, "refused") == "B1" and not reply.contains("held_by")
   })
 }
