@@ -1,8 +1,11 @@
 // Reclaiming a design's screens in one request.
-import server/scenarios { Reply, TestClient, anonymous, move_clock }
+import sql
+import tasks
+import server/scenarios { Reply, TestClient, anonymous, move_clock, wait }
 import ./shop {
   admin, column, expose, given_coated, given_design, given_fun_run, given_printed, given_screen,
-  hire, move, order, reclaim, reorder, set_drying, set_spoiled, skip_drying, with_server,
+  hire, move, order, race_replies, reclaim, reorder, set_color, set_drying, set_spoiled,
+  skip_drying, stall_writes, with_server,
 }
 
 with scenarios
@@ -174,5 +177,128 @@ test "a reorder isn't named if its design has no printed screen to hold" {
     _ = expose(ann, given_coated("B1"), chess)
     reply = reclaim(ann, chess)
     expect labels(reply, "refused") == "B1" and not reply.contains("held_by")
+  })
+}
+
+// ## Several people at once
+
+test "a screen that's moved to clean as its design is reclaimed is washed by just one of them" {
+  is_ann_first = each(true, false)
+  with_job(ann => {
+    bo = hire("Bo")
+    (reply, moved) =
+      race_replies(is_ann_first, () => reclaim(ann, fun_run), () => move(bo, a2, "clean"))
+    if is_ann_first {
+      expect labels(reply) == "A1 A2 A3"
+      expect moved.status() == 409 and moved.text_at("code") == "wrong_stage"
+    } else {
+      expect labels(reply) == "A1 A3" and moved.status() == 200
+    }
+
+    expect not reply.contains("refused") and history_size(a2) == 4
+  })
+}
+
+test "of two workers who reclaim a design at once, the later finds nothing" {
+  with_job(ann => {
+    bo = hire("Bo")
+    (first, later) = race_replies(true, () => reclaim(ann, fun_run), () => reclaim(bo, fun_run))
+    expect labels(first) == "A1 A2 A3" and later.body == `{"reclaimed":[]}`
+    expect [a1, a2, a3].all(screen => history_size(screen) == 4)
+  })
+}
+
+test "a correction and a design's reclaim take turns, so the history has the color that went" {
+  is_correction_first = each(true, false)
+  with_job(ann => {
+    (corrected, reply) =
+      race_replies(is_correction_first, () => set_color(a2, "Navy"), () => reclaim(ann, fun_run))
+    expect labels(reply) == "A1 A2 A3"
+    expect (corrected.status(), ann.get("/screens/{a2}/history").text_at("items.3.color"))
+      == if is_correction_first { (200, "Navy") } else { (409, "Red") }
+  })
+}
+
+// `first` is stalled by the lock, and `later` arrives meanwhile.
+fn overlap(lock: Sql, first: fn() -> Reply, later: fn() -> Reply) -> (Reply, Reply) {
+  (_, first_reply, later_reply) = tasks.all(
+    () => stall_writes(lock),
+    () => {
+      wait(500ms)
+      first()
+    },
+    () => {
+      wait(1s)
+      later()
+    },
+  )
+
+  (first_reply, later_reply)
+}
+
+test "a design's reclaim waits for a reorder that's on its way in, and washes nothing" {
+  with_job(ann => {
+    (entered, reply) = overlap(
+      "lock table customer_order in share mode",
+      () => reorder("Harriers", fun_run),
+      () => reclaim(ann, fun_run),
+    )
+
+    expect entered.status() == 201
+    expect labels(reply) == "" and reply.text_at("held_by.0.customer") == "Harriers"
+  })
+}
+
+test "a reorder or a longer drying time waits for a design's reclaim that has passed its checks" {
+  is_reorder = each(true, false)
+  with_job(ann => {
+    (reply, queue_once_saved) = overlap(
+      "lock table stage_change in share mode",
+      () => reclaim(ann, fun_run),
+      () => {
+        if is_reorder {
+          expect reorder("Harriers", fun_run).status() == 201
+        } else {
+          set_drying("printed", 1h)
+        }
+
+        admin().get("/reclaim-queue")
+      },
+    )
+
+    expect labels(reply) == "A1 A2 A3" and queue_once_saved.int_at("items.size") == 0
+  })
+}
+
+test "a screen that changes design while the reclaim waits for another is left alone" {
+  with_job(ann => {
+    (chess, late) = (given_design("Chess Club"), given_screen("A4"))
+    (reply, before) = overlap(
+      "select from screen where id = 1 for update",
+      () => reclaim(ann, fun_run),
+      () => {
+        _ = (move(admin(), a2, "clean"), move(admin(), a2, "coated"), expose(admin(), a2, chess))
+        expect move(admin(), a2, "printed").int_at("design_id") == chess
+        print_as(late, "Red")
+        admin().get("/reclaim-queue")
+      },
+    )
+
+    expect labels(before, "items") == "A3 A1 A2 A4"
+    expect labels(reply) == "A1 A3" and not reply.contains("refused")
+    expect labels(ann.get("/reclaim-queue"), "items") == "A2 A4"
+  })
+}
+
+test "whatever fails, a design's screens are reclaimed together, and a retry lists them" {
+  set_time_limit(120s)
+  with_job(ann => {
+    keyed = ann.with_header("idempotency-key", "k")
+    _ = simulate(() => reclaim(keyed, fun_run))
+    sizes = [a1, a2, a3].map(screen => history_size(screen))
+    expect sizes == [3, 3, 3] or sizes == [4, 4, 4]
+
+    expect labels(reclaim(keyed, fun_run)) == "A1 A2 A3"
+    expect [a1, a2, a3].all(screen => history_size(screen) == 4)
   })
 }

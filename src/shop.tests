@@ -129,9 +129,9 @@ pub fn stall_writes(lock: Sql) {
   }
 }
 
-// Returns the statuses of two requests that write colors or screens. `is_first` says whether `one`
+// Returns the replies to two requests that write colors or screens. `is_first` says whether `one`
 // is sent first. The earlier is stalled after its checks, and the later arrives meanwhile.
-pub fn race(is_first: Bool, one: fn() -> Reply, other: fn() -> Reply) -> (Int, Int) {
+pub fn race_replies(is_first: Bool, one: fn() -> Reply, other: fn() -> Reply) -> (Reply, Reply) {
   (_, one_reply, other_reply) = tasks.all(
     () => stall_writes("lock table design_color, screen in share mode"),
     () => {
@@ -144,5 +144,10 @@ pub fn race(is_first: Bool, one: fn() -> Reply, other: fn() -> Reply) -> (Int, I
     },
   )
 
+  (one_reply, other_reply)
+}
+
+pub fn race(is_first: Bool, one: fn() -> Reply, other: fn() -> Reply) -> (Int, Int) {
+  (one_reply, other_reply) = race_replies(is_first, one, other)
   (one_reply.status(), other_reply.status())
 }
