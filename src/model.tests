@@ -31,6 +31,14 @@ data ShownScreen is Json {
   ready_at: Moment?,
 }
 
+data LeftScreen is Json { screen_id: Int, code: Text, stage: Text, ready_at: Moment? }
+
+data Reclaimed is Json {
+  reclaimed: List<ShownScreen>,
+  refused: List<LeftScreen> = [],
+  held_by: List<Hold> = [],
+}
+
 data Change is Json {
   from_stage: Text,
   to_stage: Text,
@@ -99,6 +107,7 @@ type Action =
   | advance(screen: ScreenId, design: DesignId)
   | move_to(screen: ScreenId, stage: StageNumber, design: DesignId)
   | expose_as(screen: ScreenId, design: DesignId, color: Spelling?)
+  | reclaim(design: DesignId)
   | recolor(screen: ScreenId, color: Spelling)
   | mark(screen: ScreenId, spoiled: Bool)
   | list_colors(design: DesignId, colors: Spellings)
@@ -267,8 +276,18 @@ fn Model.try_move_as(edit self, id: Int, to: Int, design: Int, typed: Int?) {
     return
   }
 
-  // The model takes a move's exact time from the reply, and works out every other time from that.
-  expect reply.status() == 200 and reply.is_time_near("moved_at", 0s)
+  expect reply.status() == 200
+  @make_move(id, to, design, color, time_of_move(reply, "moved_at"))
+  expect json.decode<ShownScreen>(reply.body) == @shown(@screens[id - 1])
+}
+
+// The model takes a move's exact time from the reply, and works out every other time from that.
+fn time_of_move(reply: Reply, path: Str) -> Moment {
+  expect reply.is_time_near(path, 0s)
+  json.decode<Moment>(reply.json_at(path))
+}
+
+fn Model.make_move(edit self, id: Int, to: Int, design: Int, color: Int?, moved_at: Moment) {
   edit screen = @screens[id - 1]
   if to == exposed {
     screen.design = design
@@ -280,7 +299,7 @@ fn Model.try_move_as(edit self, id: Int, to: Int, design: Int, typed: Int?) {
     to_stage: stage_names[to],
     design_id: screen.design,
     color: spelled(screen.color),
-    moved_at: json.decode<Moment>(reply.json_at("moved_at")),
+    moved_at,
   })
 
   if to == clean {
@@ -291,7 +310,31 @@ fn Model.try_move_as(edit self, id: Int, to: Int, design: Int, typed: Int?) {
 
   screen.stage = to
   screen.minutes_in_stage = 0
-  expect json.decode<ShownScreen>(reply.body) == @shown(@screens[id - 1])
+}
+
+fn Model.try_reclaim(edit self, design: Int) {
+  reply = shop.reclaim(admin(), design)
+  expect reply.status() == 200
+
+  var expected = Reclaimed { reclaimed: [] }
+  for screen in @screens.filter(screen => screen.design == design) {
+    if @refusal(screen, clean) is some(why) {
+      expected.refused.push(LeftScreen {
+        screen_id: screen.id,
+        code: why.code,
+        stage: why.stage,
+        ready_at: why.ready_at,
+      })
+
+      if why.held_by is some(holders) { expected.held_by = holders }
+    } else {
+      moved_at = time_of_move(reply, "reclaimed.{expected.reclaimed.size}.moved_at")
+      @make_move(screen.id, clean, design, none, moved_at)
+      expected.reclaimed.push(@shown(@screens[screen.id - 1]))
+    }
+  }
+
+  expect json.decode<Reclaimed>(reply.body) == expected
 }
 
 fn is_conflict(reply: Reply, code: Str) -> Bool {
@@ -343,6 +386,7 @@ fn Model.act(edit self, action: Action) {
     :advance(id, design) => @try_move(id, (@screens[id - 1].stage + 1) % 4, design)
     :move_to(id, stage, design) => @try_move(id, stage, design)
     :expose_as(id, design, color) => @try_move_as(id, exposed, design, color)
+    :reclaim(design) => @try_reclaim(design)
     :recolor(id, color) => @try_recolor(id, color)
     :mark(id, spoiled) => @try_mark(id, spoiled)
     :list_colors(design, colors) => @try_colors(design, colors)
@@ -502,6 +546,27 @@ test "the server agrees with the model on a day of colors and spoiled screens" {
       :close_oldest(true),
       :advance(1, 1),
       :list_colors(2, [5, 1]),
+    ]
+  )
+}
+
+test "the server agrees with the model on a day of reclaiming whole designs" {
+  check_against_model(
+    colored_start + [
+      :enter(2, false),
+      :reclaim(2),  // Screen 1 is drying, 2 is held, and 4 is only exposed.
+      :reclaim(1),
+      :close_oldest(false),
+      :close_oldest(false),
+      :close_oldest(true),
+      :mark(1, true),
+      :reclaim(2),  // Only screen 2 goes.
+      :set_time(clean, 1),
+      :pass(2),
+      :advance(4, 2),
+      :pass(1),
+      :reclaim(2),
+      :reclaim(2),
     ]
   )
 }
