@@ -70,7 +70,12 @@ pub fn main() {
     fail config.invalid("ADMIN_TOKEN", "it's under 16 bytes, so it could be guessed")
   }
 
-  http_config = http.Config { max_body: 65_536, staff_role: Int(Role.manager) }
+  http_config = http.Config {
+    max_body: 65_536,
+    // A design's reclaim isn't paged, and a retry needs it all.
+    max_kept_response: system.no_limit,
+    staff_role: Int(Role.manager),
+  }
 
   // Check the settings first, since a migration can't be undone.
   http_config.validate(host)

@@ -14,11 +14,14 @@ RACES = 150
 SCREENS = 300
 REORDERS = 300
 DESIGNS = 101
+JOB_SCREENS = 1200
 
 
-def call(copy, method, path, body=None):
+def call(copy, method, path, body=None, key=None):
     connection = http.client.HTTPConnection("127.0.0.1", PORTS[copy], timeout=60)
     headers = {"Authorization": f"Bearer {TOKEN}", "Content-Type": "application/json"}
+    if key:
+        headers["Idempotency-Key"] = key
     connection.request(method, path, body and json.dumps(body, ensure_ascii=False).encode(), headers)
     response = connection.getresponse()
     reply = response.status, json.loads(response.read())
@@ -169,6 +172,22 @@ def fill_and_read_queue(already_held):
         assert entry["status"] == "held"
         assert len(entry["held_by"]) == (REORDERS if entry["design_id"] == design else 1)
 
+    reply = ok("POST", f"/designs/{design}/reclaim")
+    assert [len(reply[name]) for name in ("reclaimed", "refused", "held_by")] == [0, SCREENS, REORDERS]
+
+
+def reclaim_large_job():
+    """The reply is over 1 MiB, and the other copy repeats it."""
+    design = ok("POST", "/designs", {"name": "large job"})["id"]
+    with ThreadPoolExecutor(8) as pool:
+        labels = [f"{n:04}" + "🧽" * 196 for n in range(JOB_SCREENS)]
+        screens = sorted(pool.map(lambda label: printed_screen(label, design), labels))
+
+    first, retry = (call(copy, "POST", f"/designs/{design}/reclaim", key="k") for copy in (0, 1))
+    assert first[0] == 200 and retry == first, (first[0], retry[0])
+    assert [screen["id"] for screen in first[1]["reclaimed"]] == screens
+    assert len(json.dumps(first[1], ensure_ascii=False, separators=",:").encode()) > 1 << 20
+
 
 def main():
     servers = [
@@ -194,6 +213,7 @@ def main():
         for number in range(RACES):
             race_twins(number)
         fill_and_read_queue(held)
+        reclaim_large_job()
     finally:
         for server in servers:
             server.terminate()
