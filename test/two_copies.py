@@ -11,6 +11,7 @@ from concurrent.futures import ThreadPoolExecutor
 TOKEN = "the-admin-token-for-this-script"
 PORTS = [int(os.environ["PORT"]), int(os.environ["PORT"]) + 1]
 RACES = 150
+JOB_RACES = 50
 SCREENS = 300
 REORDERS = 300
 DESIGNS = 101
@@ -77,6 +78,39 @@ def race(number):
     assert ok("GET", f"/screens/{screen}")["stage"] == stage_once_entered
     assert len(ok("GET", f"/screens/{screen}/history")["items"]) == (3 if is_held else 4)
     return is_held
+
+
+def race_job(number):
+    """Each copy reclaims a design, as one screen is moved to clean and a reorder is entered."""
+    design = ok("POST", "/designs", {"name": f"job {number}"})["id"]
+    screens = [printed_screen(f"job {number} {n}", design) for n in range(3)]
+    start = threading.Barrier(4)
+
+    def reclaim(copy):
+        start.wait()
+        reply = ok("POST", f"/designs/{design}/reclaim", copy=copy)
+        return [screen["id"] for screen in reply["reclaimed"]]
+
+    def move():
+        start.wait()
+        status, _ = call(0, "POST", f"/screens/{screens[1]}/moves", {"to": "clean"})
+        return {200: [screens[1]], 409: []}[status]
+
+    def reorder():
+        start.wait()
+        time.sleep(number % 5 / 500)  # so that each side wins some
+        ok("POST", "/orders", {"customer": "Harriers", "design_id": design, "is_reorder": True}, copy=1)
+        return [screen for screen in screens if ok("GET", f"/screens/{screen}")["stage"] == "clean"]
+
+    with ThreadPoolExecutor(4) as pool:
+        washers = [pool.submit(reclaim, 0), pool.submit(reclaim, 1), pool.submit(move)]
+        clean_once_entered = pool.submit(reorder).result()
+
+    washed = sorted(screen for washer in washers for screen in washer.result())
+    assert washed == clean_once_entered and washed in ([], [screens[1]], screens), washed
+    for screen in screens:
+        assert len(ok("GET", f"/screens/{screen}/history")["items"]) == (4 if screen in washed else 3)
+    return washed == screens
 
 
 def race_twins(number):
@@ -213,6 +247,8 @@ def main():
         for number in range(RACES):
             race_twins(number)
         fill_and_read_queue(held)
+        washed = sum(race_job(number) for number in range(JOB_RACES))
+        print(f"The whole job was washed first in {washed} of {JOB_RACES} races.")
         reclaim_large_job()
     finally:
         for server in servers:
