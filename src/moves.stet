@@ -49,24 +49,26 @@ data Refused is Json {
   held_by: List<Hold>?,
 }
 
+spec fn gives_reason(refused: Refused, refusal: Refusal) -> Bool {
+  match refusal {
+    :wrong_stage => refused.code == "wrong_stage" and refused.ready_at is none
+    :still_drying(at) => refused.code == "still_drying" and refused.ready_at == at
+    :held => refused.code == "held" and refused.ready_at is none
+  }
+}
+
 // A move that the rules allow is made. Any other is told their reason, the screen's stage and its
 // next, and every reorder that holds it. Only an early one is given a time.
 spec fn is_right_reply(reply: Outcome, screen: Screen, holders: [Hold], to: Stage) -> Bool {
   refusal = stages.refusal(screen.condition, not holders.is_empty(), to, screen.now)
     else return reply is :moved(_)
   :refused(refused) = reply else return false
-  gives_reason = match refusal {
-    :wrong_stage => refused.code == "wrong_stage" and refused.ready_at is none
-    :still_drying(at) => refused.code == "still_drying" and refused.ready_at == at
-    :held => refused.code == "held" and refused.ready_at is none
-  }
-
   names_holders = match refused.held_by {
     some(named) => named == holders and not holders.is_empty()
     none => holders.is_empty()
   }
 
-  gives_reason
+  gives_reason(refused, refusal)
     and names_holders
     and refused.stage == screen.condition.stage
     and refused.next_stage == screen.condition.stage.next()
@@ -238,24 +240,82 @@ data DesignReclaimed is Json {
 
 data RefusedScreen is Json { screen_id: Id<Screens>, label: Text, why: Flat<Refused> }
 
+spec fn lists_exactly<T: Exact + Equal>(shown: List<T>?, items: [T]) -> Bool {
+  if shown is some(list) { list == items and not items.is_empty() } else { items.is_empty() }
+}
+
 // Reclaims each of the design's screens that a move would, and says why it leaves the others.
 fn reclaim_design(mover: Mover, edit tx: Tx, id: Int) -> DesignReclaimed {
+  // Of the screens and reorders that were read under their locks, it washes out the screens that
+  // the rules let go, and the reply has those, an explanation for each other, and the reorders.
+  claim if succeeds {
+    any lock_holds_on_any(_, checked, held_id) returned found {
+      held_id == id
+        and (any lock_screens_of(_, _, locked_id) returned listed {
+          locked_id == id and listed == checked
+        })
+        and (any wash_out(_, _, saved) returned shown {
+          saved == checked.filter(screen => reclaim_refusal(screen, found) is none)
+            and result.reclaimed == shown
+        })
+        and lists_exactly(result.refused, checked.filter_map(it => explain_if_refused(it, found)))
+        and lists_exactly(result.held_by, found)
+    }
+  }
+
+  claim never uses db.Db.write except [wash_out]
+  claim wash_out.calls.size <= 1
+
+  // The harms: a stencil is washed out that's wet, hasn't been printed or is needed for a reorder.
+  claim before wash_out(_, _, saved) {
+    every screen in saved {
+      screen.condition.stage is :printed
+        and screen.condition.drying_until(screen.now) is none
+        and any holds.lock_and_list(_, held_id) returned found {
+          held_id == id and found.is_empty()
+        }
+    }
+  }
+
   _ = error.found(tx.one<Int>("select id from {access.designs()} where id = {id}"))
   locked = lock_screens_of(edit tx, mover, id)
   held_by = lock_holds_on_any(edit tx, locked, id)
 
   washable = locked.filter(screen => reclaim_refusal(screen, held_by) is none)
+  refused = locked.filter_map(screen => explain_if_refused(screen, held_by))
+  DesignReclaimed {
+    reclaimed: wash_out(edit tx, mover, washable),
+    refused: if refused.is_empty() { none } else { refused },
+    held_by: if held_by.is_empty() { none } else { held_by },
+  }
+}
+
+// Moves the screens to clean, and returns them as they then are.
+fn wash_out(edit tx: Tx, mover: Mover, washable: [Screen]) -> List<ScreenView> {
+  // Each is saved once, with its own color, and nothing else is written.
+  claim before save_move(_, _, saved_screen, saved_move, saved_color) {
+    washable.get(save_move.calls.size) == some(saved_screen)
+      and saved_move == Move { to: :clean }
+      and saved_color == saved_screen.color
+  }
+
+  claim if succeeds { save_move.calls.size == washable.size }
+  claim never uses db.Db.write except [save_move]
+
+  // Just those are read back, once they've all been saved.
+  claim before screens.find_all(_, _) { save_move.calls.size == washable.size }
+  claim if succeeds {
+    any screens.find_all(_, ids) returned found {
+      ids == washable.map(screen => screen.id.value)
+        and result == found.map(screen => screen.view())
+    }
+  }
+
   for screen in washable {
     save_move(edit tx, mover, screen, Move { to: :clean }, screen.color)
   }
 
-  washed = screens.find_all(edit tx, washable.map(screen => screen.id.value))
-  refused = locked.filter_map(screen => explain_if_refused(screen, held_by))
-  DesignReclaimed {
-    reclaimed: washed.map(screen => screen.view()),
-    refused: if refused.is_empty() { none } else { refused },
-    held_by: if held_by.is_empty() { none } else { held_by },
-  }
+  screens.find_all(edit tx, washable.map(screen => screen.id.value)).map(screen => screen.view())
 }
 
 fn reclaim_refusal(screen: Screen, held_by: [Hold]) -> Refusal? {
@@ -263,6 +323,14 @@ fn reclaim_refusal(screen: Screen, held_by: [Hold]) -> Refusal? {
 }
 
 fn explain_if_refused(screen: Screen, held_by: [Hold]) -> RefusedScreen? {
+  // A screen is explained exactly when it's refused, and one that's drying is told its time.
+  claim match stages.refusal(screen.condition, not held_by.is_empty(), :clean, screen.now) {
+    some(refusal) => result is some(refused)
+      and refused.screen_id == screen.id
+      and gives_reason(refused.why.value, refusal)
+    none => result is none
+  }
+
   refusal = try reclaim_refusal(screen, held_by)
   RefusedScreen {
     screen_id: screen.id,
@@ -275,6 +343,15 @@ fn explain_if_refused(screen: Screen, held_by: [Hold]) -> RefusedScreen? {
 // that loses the design while this waits for it. They're read by id and not by design, since one
 // that has been exposed meanwhile isn't locked.
 fn lock_screens_of(edit tx: Tx, mover: Mover, design_id: Int) -> List<Screen> {
+  claim before screens.find_all(_, wanted) {
+    access.lock_drying_time(_, Stage.printed) returned _
+      and any db.Tx.all<Int>(_, _) returned found { wanted == found }
+  }
+
+  claim if succeeds {
+    any screens.find_all(_, _) returned found { result == found }
+  }
+
   ids = tx.all<Int>("""
     select id from {access.screens_to_move(mover)} where design_id = {design_id}
     order by id for update
@@ -284,6 +361,16 @@ fn lock_screens_of(edit tx: Tx, mover: Mover, design_id: Int) -> List<Screen> {
 }
 
 fn lock_holds_on_any(edit tx: Tx, locked: [Screen], design_id: Int) -> List<Hold> {
+  claim if succeeds {
+    if locked.any(screen => screen.condition.stage is :printed) {
+      any holds.lock_and_list(_, held_id) returned found {
+        held_id == design_id and result == found
+      }
+    } else {
+      result.is_empty()
+    }
+  }
+
   if not locked.any(screen => screen.condition.stage is :printed) { return [] }
   holds.lock_and_list(edit tx, design_id)
 }
