@@ -36,8 +36,9 @@ In production, build it with `stet release`, and set `ADMIN_TOKEN`, `DATABASE_UR
     call $ANN /press-queue                                                  # White is missing
     call $ANN /reclaim-queue                                                # A1 is held by Harriers
     call $ANN /screens/1/moves --json '{"to": "clean"}'                     # 409, with held_by
+    call $ANN /designs/1/reclaim -X POST                                    # 200, but A1 is in refused
     call $ADMIN_TOKEN /orders/1/fulfill -X POST
-    call $ANN /screens/1/moves --json '{"to": "clean"}'
+    call $ANN /designs/1/reclaim -X POST                                    # A1 is in reclaimed
 
 ## Routes
 All but `GET /healthz` need a bearer token.
@@ -47,6 +48,7 @@ All but `GET /healthz` need a bearer token.
 | `GET /reclaim-queue` | anyone | Each printed screen, with its `color`, `spoiled`, `status` (`washable`, `drying` or `held`, in that order), `ready_at` and `held_by` |
 | `GET /press-queue` | anyone | Each pending order, with its `status` (`ready`, `drying` or `missing`), `ready_at` and `screens`, which has a `color`, `screen_id`, `label` and `ready_at` for each color. It takes `?status=` and `?design_id=` |
 | `POST /screens/:id/moves` | anyone | `to`. If that's `exposed`, a `design_id` too, and a `color` if the design has any |
+| `POST /designs/:id/reclaim` | anyone | No body. It reclaims the design's screens, and gives them as `reclaimed`, in order of id and not paged |
 | `PUT /screens/:id/spoiled` | anyone | `spoiled`, true or false |
 | `GET /screens`, `/screens/:id`, `/screens/:id/history` | anyone | The list takes `?stage=`. A screen's `ready_at` is null once it's dry |
 | `GET /orders`, `/orders/:id` | anyone | The list takes `?status=` (`pending`, `fulfilled` or `canceled`) and `?design_id=` |
@@ -61,6 +63,15 @@ All but `GET /healthz` need a bearer token.
 | `POST /accounts/:id/token`, `DELETE /accounts/:id/token` | managers | A new token is shown once, and ends the last one |
 
 A refused move gets 409, with the screen's `stage` and `next_stage`, and a `code`: `wrong_stage`, `still_drying` with `ready_at`, or `held` with `held_by`. If the database's clock is set back in the middle of a move, that can get a 409 with only an `error`, and can be tried again.
+
+Reclaiming a design leaves any screen that's held, still drying or only exposed, and still gets 200. **So only wash the screens in `reclaimed`.** If any are left, the reply also has `refused`, with each one's `screen_id`, `label` and what a move would have been told. If reorders hold them, it names those once, in `held_by`:
+
+    {"reclaimed": [],
+     "refused": [{"screen_id": 1, "label": "A1", "error": "A reorder for the screen's design is pending.",
+                  "code": "held", "stage": "printed", "next_stage": "clean"}],
+     "held_by": [{"order_id": 1, "customer": "Harriers"}]}
+
+To try those again later, use a new `Idempotency-Key`, or none. The request takes about a millisecond for each screen, and like any other has 30 seconds.
 
 Both `PUT`s on a screen need it to be exposed or printed, and otherwise get 409, with `no_stencil`. **Once a design is given colors, the screens that it already had don't count in the press queue until each is given its color.** They're still held.
 
@@ -78,12 +89,14 @@ Each page of the reclaim queue is read afresh, so a screen whose hold starts or 
 - A move to the next stage that comes too early is refused with the first moment at which the screen is dry. The reclaim queue and the screen itself show that same time.
 - The route for moves saves one only after reading that screen and its design's reorders, and finding it allowed. A refused move writes nothing to the shop's tables.
 - A move that's allowed gets 200. One that's refused gets 409, and its JSON has the right `code`, `stage`, `next_stage` and `ready_at`. If the screen is printed, `held_by` has every reorder that was found, and no other.
+- Reclaiming a design saves one move for each screen that it found and that may be reclaimed, and writes nothing else to the shop's tables. It never saves one that's wet or isn't printed, or any unless the search for the design's reorders came back empty.
+- Its `reclaimed` is what was read back by those screens' ids. Its `refused` has each other screen that was found, with the right `code` and `ready_at`. If any screen is printed, its `held_by` has every reorder that was found. Finding the design's screens, and no others, is only tested.
 - The reclaim queue has each screen that its query found, in that order. It calls one washable exactly when reclaiming it would be allowed, held exactly when it lists a reorder, and otherwise drying.
 - The press queue has each order that its query found, in that order, with an entry for each color. An entry names a screen exactly when one was found with that design and color, and has a `ready_at` exactly when that screen isn't printed and is too wet to move. It's the time that the move would be given.
 - An order is shown as `ready` exactly when every entry has a screen and no `ready_at`, and as `missing` exactly when one has no screen. Otherwise it's `drying`, until its entries' latest time. Leaving out spoiled screens, picking the best of several and `?status=` are only tested.
 - An exposure or a correction is only saved once its color was found among those read under the design's lock, or it has none and none were read. A design's colors are only replaced once, under that lock, the search for a screen with a dropped one has come back empty. Which are dropped, and that search, are only tested.
 - A reclaim asks for its design's lock before it reads the reorders, and an order asks for it before it's saved.
-- Every route but `GET /healthz` needs a token, and every route that writes, apart from a move and a mark of spoiled, needs a manager's.
+- Every route but `GET /healthz` needs a token, and every route that writes, apart from a move, a design's reclaim and a mark of spoiled, needs a manager's.
 - No request writes until it has asked for its token to be checked again and locked. The admin's is a setting, and is only checked as a request begins.
 - A design or a screen is only saved once the search for a matching name has come back empty. What matches, and that search, are only tested.
 
@@ -100,14 +113,15 @@ The proofs stop at the SQL: they know which calls were made, but not what a stat
 The database doesn't know who is writing. So plain SQL can still close an order, set a drying time, add a twin, change a name or a label, give a design too many colors, clear a screen's color, or record a move as anyone's, and the tables' owner can drop the rules. It can shorten a screen's drying by dating a move from the start of a long transaction. If it gives a history row an id of its own that's too high, that screen's later moves get 500. Rows that were stored before a rule was added aren't checked again, and a screen whose history lacks its last move can be given that row.
 
 **Only tested:**
-- The SQL, including which screens and reorders are found, what a move writes and the queues' order, and the JSON of everything but a refused move. Random sequences of actions are compared with a plain model of the shop: each move's reply, the designs' colors, the screens, their histories, the reclaim queue's order, statuses, times and holders, and the press queue, whole and by each status.
+- The SQL, including which screens and reorders are found, what a move writes and the queues' order, and the JSON of everything but a refused move. Random sequences of actions are compared with a plain model of the shop: the reply to each move and each design's reclaim, the designs' colors, the screens, their histories, the reclaim queue's order, statuses, times and holders, and the press queue, whole and by each status.
 - That the database's rules refuse what's listed above, and accept a real move.
 - The locks that make a reclaim and a reorder take turns, even if another program enters the reorder. Each is stalled halfway while the other arrives, and two real copies of the server are raced.
 - That a change to a design's colors takes turns with an exposure or a correction, in the same two ways, and that a mark takes turns with a move.
+- That a design's reclaim takes turns with a move, a reorder or another reclaim, in the same two ways, and with a correction or a new drying time. It leaves a screen that gets another design while it waits.
 - That a reorder holds a screen whatever its color, and spoiled or not, and that a design's list of colors is checked and keeps its spellings.
 - Which names match or are blank. Every Unicode character is tried inside a name, and random spellings are entered beside those that an earlier release stored. Twins are also entered at once, by two managers and through two real copies.
 - That a bad request doesn't get 500. Every route but the health check is sent oversized and broken bodies by each kind of caller, and a search generates other requests.
 - Finding whose a token is, and their role, and that only managers list accounts. A read that's under way when its token is revoked can finish.
 - That nothing is saved with a token once it has been revoked or replaced, even by a request that began earlier.
 - That no token is stored or logged, that no reply depends on someone else's, and that a caller without one can't tell what the shop holds.
-- That a retried move is made once, through crashes and lost replies.
+- That a retried move is made once, through crashes and lost replies. So is a design's reclaim, which is saved whole or not at all.

@@ -53,7 +53,7 @@ fn find_bearer(take hash: [u8; 32]) -> auth.LookupResult<Bearer> {
 
 // The callers of the routes that write. Signing in comes before a request's body has arrived, so
 // these check the token again, in the transaction. A request needs one to get a table to write to.
-// A Mover is anyone who is signed in, and can move a screen or mark it as spoiled.
+// A Mover is anyone who is signed in, and can move screens or mark one as spoiled.
 pub check Mover { by: SignedIn<Bearer> }
 pub check Manager { by: Staff<Bearer> }
 
