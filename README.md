@@ -84,23 +84,35 @@ A list has up to 100 `items`, or `?limit=`. If it has a `next`, pass that as `?a
 Each page of the reclaim queue is read afresh, so a screen whose hold starts or ends between two pages can be on both or on neither. If thousands of reorders hold a page's screens, use a smaller `limit`. The press queue's `?status=` looks at every design that has a pending order, which takes a second or two if there are 20,000.
 
 ## What's proved, and what isn't
-**Proved,** from the stage, times and reorders that were read from the database:
-- A move is allowed exactly when it's to the next stage, the screen has had its drying time, and it doesn't reclaim a screen with a pending reorder.
-- A move to the next stage that comes too early is refused with the first moment at which the screen is dry. The reclaim queue and the screen itself show that same time.
-- The route for moves saves one only after reading that screen and its design's reorders, and finding it allowed. A refused move writes nothing to the shop's tables.
-- A move that's allowed gets 200. One that's refused gets 409, and its JSON has the right `code`, `stage`, `next_stage` and `ready_at`. If the screen is printed, `held_by` has every reorder that was found, and no other.
-- Reclaiming a design saves one move for each screen that it found and that may be reclaimed, and writes nothing else to the shop's tables. It never saves one that's wet or isn't printed, or any unless the search for the design's reorders came back empty.
-- Its `reclaimed` is what was read back by those screens' ids. Its `refused` has each other screen that was found, with the right `code` and `ready_at`. If any screen is printed, its `held_by` has every reorder that was found. Finding the design's screens, and no others, is only tested.
-- The reclaim queue has each screen that its query found, in that order. It calls one washable exactly when reclaiming it would be allowed, held exactly when it lists a reorder, and otherwise drying.
-- The press queue has each order that its query found, in that order, with an entry for each color. An entry names a screen exactly when one was found with that design and color, and has a `ready_at` exactly when that screen isn't printed and is too wet to move. It's the time that the move would be given.
-- An order is shown as `ready` exactly when every entry has a screen and no `ready_at`, and as `missing` exactly when one has no screen. Otherwise it's `drying`, until its entries' latest time. Leaving out spoiled screens, picking the best of several and `?status=` are only tested.
-- An exposure or a correction is only saved once its color was found among those read under the design's lock, or it has none and none were read. A design's colors are only replaced once, under that lock, the search for a screen with a dropped one has come back empty. Which are dropped, and that search, are only tested.
-- A reclaim asks for its design's lock before it reads the reorders, and an order asks for it before it's saved.
-- Every route but `GET /healthz` needs a token, and every route that writes, apart from a move, a design's reclaim and a mark of spoiled, needs a manager's.
-- No request writes until it has asked for its token to be checked again and locked. The admin's is a setting, and is only checked as a request begins.
-- A design or a screen is only saved once the search for a matching name has come back empty. What matches, and that search, are only tested.
+**Proved,** with two limits that apply to the whole list:
+- The proofs take the database's answers on trust. That the SQL finds, locks and writes the right rows is only tested, and so is which orders are saved as reorders.
+- They say nothing of the reply to a request that fails, as with a 400, a 404, a lost connection or a refused commit. That a good request doesn't fail is only tested.
 
-The proofs stop at the SQL: they know which calls were made, but not what a statement finds, locks or writes. They say nothing of the reply to a request that fails, as with a 400, a 404, a lost connection or a commit that the database refuses.
+*Moving a screen*
+- A move is allowed exactly when it's to the next stage, the screen has had its drying time, and it doesn't reclaim a screen with a pending reorder.
+- An allowed move is saved once, and gets 200. A refused one changes none of the shop's records, and gets 409.
+- A refusal's JSON has the right `code`, `stage` and `next_stage`. If the screen is printed, `held_by` has exactly its design's pending reorders.
+- A move to the next stage that comes too early is told the first moment at which the screen is dry, as `ready_at`. The reclaim queue and the screen itself show that same time.
+
+*Reclaiming a design*
+- Each of its screens that a move could reclaim is reclaimed once, and none of the shop's other records change. So it never reclaims one that's held, wet or not yet printed. Finding the design's screens, and no others, is only tested.
+- `reclaimed` lists those screens, as the database gives them back afterwards. `refused` lists each of the others, with the right `code` and `ready_at`. If any screen is printed, `held_by` has the design's pending reorders.
+
+*The queues*
+- The reclaim queue calls a printed screen `washable` exactly when reclaiming it would be allowed, `held` exactly when it lists a reorder, and otherwise `drying`. That it finds the same reorders as a move does is only tested.
+- In the press queue, an order has an entry for each color. An entry names a screen exactly when one was found with that design and color. It has a `ready_at` exactly when that screen is too wet to print from, and that's the time that a move would be told.
+- An order is `ready` exactly when every entry has a screen and no `ready_at`, and `missing` exactly when one has no screen. Otherwise it's `drying`, until its entries' latest time. Leaving out spoiled screens, picking the best of several and `?status=` are only tested.
+- Each queue shows all that its query found, in the same order.
+
+*Colors and names*
+- A screen is only exposed as one of its design's colors, or with none if the design has none. A correction is only saved after the same check. That the screen gets the color that was sent, and that an unknown one is refused, are only tested.
+- A design's colors are only replaced after a search finds no screen with a dropped color. Which colors count as dropped is only tested.
+- A design or a screen is only added after a search finds no matching name. Which names match is only tested.
+
+*Tokens and taking turns*
+- Every route but `GET /healthz` needs a token. Every route that writes is for managers only, apart from a move, a design's reclaim and a mark of spoiled. Telling a manager's token from a worker's is only tested.
+- Every request runs a second check of its token before it writes. That this stops a revoked or replaced token is only tested. The admin's always passes, since it's a setting.
+- A reclaim asks for its design's lock before it reads the reorders, and an order asks for it before it's saved. So do an exposure, a correction and a change of colors. That the lock makes them take turns is only tested.
 
 **Checked by the database at each commit,** whichever route or program writes:
 - A screen starts clean, is never deleted and keeps its id. Its stage changes only to the next one, and only after its drying time.
