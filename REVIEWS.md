@@ -21,3 +21,24 @@ Each was seen, and could hurt a user, but follows a rule that was chosen or a us
 5. **Is a day long enough for an `Idempotency-Key`?** README.md gives no limit. With a key aged by 24 hours in the database, the retry ran afresh and reclaimed a screen that had been printed since.
 6. **Should there be a way to scrap a spoiled exposure?** A design's reclaim leaves it, with `wrong_stage`. To wash it, someone has to record a printing that never happened, and a pending reorder then holds the useless screen.
 7. **Are two gaps that README.md names acceptable?** A screen whose reorder was canceled between two pages of the reclaim queue was on neither. And giving a design its first colors made its order `missing`, though its screen was still printed.
+
+## 2027-01-06, at 01d541f
+**No bug found.** This review looked where the one above didn't, and that one's questions are still open.
+
+### What was tried
+- **Upgrades:** the first release (9216134) and the last before colors (301a565) each filled a database, the first with twins and a blank name. Three new copies then started at once beside the old one. Holds, tokens and stored replies carried over, and a name that the old copy added afterwards couldn't be doubled.
+- **A failing database:** eight callers retried by `Idempotency-Key` while its connections were cut at random. About 4,800 tries got 503, and four got a 500 that said the write may have been done. Each of 534 reorders and 2,136 moves was saved exactly once. With the database down, a good token gets 503 and not 401.
+- **A frozen copy:** one was paused while reclaiming 1,000 screens. A reorder through another copy got 201 after 3 s. The reclaim then got 503, and none was washed.
+- **A backup:** after a dump and a restore, both queues and the history were the same, and the hold still held.
+- **Years of records:** with 50,000 designs, 200,000 closed orders, 4,000 screens and a million history rows, loaded by SQL, each read and write that was tried took under 0.3 s. Paging through about 4,000 screens printed at the same moment gave each once. Reclaiming a design with 20,000 screens took 12 s.
+- **Odd requests:** repeated fields, fractions, deep nesting, odd headers and keys, one list's `after` on another, a worker's `HEAD` or escaped path to a manager's route, control characters in a customer, and names that grow the most when normalized. None got 500, or got past a role.
+- **Waiting:** a move refused as `still_drying` succeeds later under the same key. Ten callers repeating a held reclaim didn't delay a change of drying time.
+
+### For the owner to decide
+Each was seen, but follows a rule that was chosen or a usual convention. The worst is first.
+1. **Should a list refuse a filter that it doesn't have?** `GET /reclaim-queue?status=washable` gets 200 and lists held screens too, though each says `held`. `?design_id=` is also ignored, there and on `/screens`. Both filters work on `/press-queue` and `/orders`, so it's easy to expect them, and to take the wrong screens to the sink.
+2. **Should a move to clean be able to name the design that the worker saw?** A screen was printed with one job. Bo reclaimed it, and printed it with another. Ann's late `{"to": "clean"}`, meant for the first job, got 200 and reclaimed the second. Sending `design_id` with it gets 400. A reorder's hold would still apply.
+3. **Should the records say who closed an order or added an account?** A manager added a second manager and kept its token. After the first one's token was revoked, the second canceled a reorder, which ends a hold. Neither the order nor the account shows who did it. Account names can repeat too, even `admin`.
+4. **Should restoring a backup end the tokens?** A manager's token that was revoked after the dump worked again after the restore, and canceled a reorder. README.md doesn't warn of that.
+5. **Should control characters count in a name?** They do, so `"Fun Run\u001d"` gets 201 beside `"Fun Run"`, and `"\u0001"` isn't blank. That's another way to the twins of the first review's question 1. The rule can also match too much: `Rugby` with Scotland's flag gets `name_taken` after `Rugby` with England's.
+6. **Should an `ADMIN_TOKEN` that ends in a newline be refused at startup?** One read from a file often does. The server starts without complaint, and the admin gets 401.
