@@ -1,8 +1,12 @@
 // A bad request is told what's wrong with it, and saves nothing.
 import sql
-import server/scenarios { TestClient, anonymous, close, connect_to, served_routes, write_bytes }
+import server/scenarios {
+  Reply, TestClient, anonymous, close, connect_to, served_routes, write_bytes,
+}
 import server/test_db
-import ./shop { admin, given_design, given_screen, hire, reorder, with_server }
+import ./shop {
+  admin, column, given_design, given_screen, given_two_jobs, hire, reorder, with_server,
+}
 
 with scenarios
 
@@ -143,5 +147,91 @@ test "a token that ends while too large a body is arriving gets 401" {
     expect write_bytes("raw", begin(meg, route, chunked) + chunk("\{}"), 1s).bytes().is_empty()
     expect admin().delete("/accounts/2/token").status() == 204
     expect finish(chunk(too_large("")) + chunk("")) == 401
+  })
+}
+
+// ## Names that a route doesn't take
+
+// The name that the request was refused for, if it was.
+fn unknown_name(reply: Reply) -> Text? {
+  if reply.status() != 400 or reply.text_at("code") != "unknown_name" { return none }
+  reply.text_at("field")
+}
+
+test "a design's reclaim that names a color is refused, and washes nothing" {
+  with_server(() => {
+    ann = given_two_jobs()
+    expect unknown_name(ann.post("/designs/1/reclaim", `{"color": "Red"}`)) == "color"
+    expect unknown_name(ann.post("/designs/1/reclaim?color=Red", "")) == "color"
+    for body in [`["Red"]`, `{"color"`] {
+      expect ann.post("/designs/1/reclaim", body).status() == 400
+    }
+
+    for screen in [1, 2] {
+      expect ann.get("/screens/{screen}").text_at("stage") == "printed"
+      expect ann.get("/screens/{screen}/history").int_at("items.size") == 3
+    }
+
+    expect column(ann.post("/designs/1/reclaim", `{}`), "reclaimed", "id") == ["1", "2"]
+    expect column(ann.call_with_bytes("POST", "/designs/2/reclaim", ""), "reclaimed", "id") == ["3"]
+  })
+}
+
+test "an order isn't entered or closed if part of the request would be ignored" {
+  with_server(() => {
+    (ann, meg) = (given_two_jobs(), hire("meg", "manager"))
+    first = meg.post("/orders?is_reorder=true", `{"customer": "Harriers", "design_id": 1}`)
+    expect unknown_name(first) == "is_reorder"
+    expect ann.get("/orders").int_at("items.size") == 0
+
+    expect reorder("Harriers", 1).status() == 201
+    expect unknown_name(meg.post("/orders/1/fulfill", `{"partial": true}`)) == "partial"
+    expect unknown_name(meg.post("/orders/1/cancel?dry_run", "")) == "dry_run"
+    expect ann.get("/orders/1").text_at("status") == "pending"
+    for screen in [1, 2] {
+      expect shop.move(ann, screen, "clean").text_at("code") == "held"
+    }
+  })
+}
+
+test "a change of token that has a field is refused, and the token still works" {
+  with_server(() => {
+    (ann, meg) = (hire("ann"), hire("meg", "manager"))
+    for method in ["POST", "DELETE"] {
+      reply = meg.call(method, "/accounts/2/token", `{"expires_in": 60}`)
+      expect unknown_name(reply) == "expires_in" and ann.get("/me").status() == 200
+    }
+  })
+}
+
+test "a read refuses a filter that it doesn't have, and takes those that it does" {
+  with_server(() => {
+    ann = given_two_jobs()
+    expect unknown_name(ann.get("/reclaim-queue?status=washable")) == "status"
+    expect unknown_name(ann.get("/screens?design_id=1")) == "design_id"
+    expect unknown_name(ann.get("/press-queue?stauts=ready")) == "stauts"
+    expect unknown_name(ann.get("/orders?status=pending&customer=")) == "customer"
+    expect unknown_name(ann.get("/screens/1?limit=1")) == "limit"
+
+    first = ann.get("/screens?stage=printed&limit=2")
+    second = ann.get("/screens?stage=printed&limit=2&after={first.text_at("next")}")
+    expect column(first, "items", "id") == ["1", "2"] and column(second, "items", "id") == ["3"]
+    for path in [
+      "/press-queue?status=ready&design_id=1&limit=5",
+      "/reclaim-queue?",
+      "/drying-times?limit=100",
+      "/healthz?probe=1",
+    ] {
+      expect (path, ann.get(path).status()) == (path, 200)
+    }
+  })
+}
+
+test "401, 403 and 413 come before an unknown name" {
+  with_server(() => {
+    ann = given_two_jobs()
+    expect anonymous().get("/reclaim-queue?status=washable").status() == 401
+    expect ann.post("/orders?is_reorder=true", `{"customer":"Ace","design_id":1}`).status() == 403
+    expect ann.post("/designs/1/reclaim?color=Red", too_large(`{}`)).status() == 413
   })
 }

@@ -110,6 +110,16 @@ pub fn given_printed(label: Str, design: Int, color: Str? = none) -> Int {
   screen
 }
 
+// Screens 1 and 2 are printed as Fun Run's White and Red, and 3 with Chess Club. Those are designs
+// 1 and 2. Returns a worker, whose account is 2.
+pub fn given_two_jobs() -> TestClient {
+  skip_drying()
+  fun_run = admin().post("/designs", `{"name":"Fun Run","colors":["White","Red"]}`).int_at("id")
+  _ = (given_printed("A1", fun_run, "White"), given_printed("A2", fun_run, "Red"))
+  _ = given_printed("B1", given_design("Chess Club"))
+  hire("ann")
+}
+
 // The JSON of one field of each item in a list.
 pub fn column(reply: Reply, list: Str, field: Str) -> List<Text> {
   List.filled_by(reply.int_at("{list}.size"), i => reply.json_at("{list}.{i}.{field}"))
