@@ -98,9 +98,23 @@ fn shop_rows() -> List<List<List<Text?>>> {
 }
 
 // This asks the server for its routes, so it covers any that's added later.
+fn shop_routes() -> List<(Text, Text)> {
+  routes = served_routes().filter(((_, pattern)) => pattern != "/healthz")
+  expect routes.size >= 20
+  routes
+}
+
+fn path_of(pattern: Str) -> Text { pattern.replace(":id", "2").replace(":stage", "coated") }
+
+fn is_for_workers(method: Str, pattern: Str) -> Bool {
+  if method == "GET" { return pattern != "/accounts" }
+  pattern is "/screens/:id/moves" | "/screens/:id/spoiled" | "/designs/:id/reclaim"
+}
+
 test "on every route, a body that can't be taken gets 401, 403 or its own status, in that order" {
   set_time_limit(120s)
   bad = bad_bodies()[each(0..bad_bodies().size)]
+  query = each("", "?color=Red")
   with_server(() => {
     (ann, meg, gone) = (hire("ann"), hire("meg", "manager"), hire("gone", "manager"))
     expect admin().delete("/accounts/4/token").status() == 204
@@ -113,20 +127,12 @@ test "on every route, a body that can't be taken gets 401, 403 or its own status
     )
     before = shop_rows()
 
-    routes = served_routes().filter(((_, pattern)) => pattern != "/healthz")
-    expect routes.size >= 20
-    for (method, pattern) in routes {
-      route = "{method} {pattern.replace(":id", "2").replace(":stage", "coated")}"
-      is_for_workers = if method == "GET" {
-        pattern != "/accounts"
-      } else {
-        pattern is "/screens/:id/moves" | "/screens/:id/spoiled" | "/designs/:id/reclaim"
-      }
-
+    for (method, pattern) in shop_routes() {
+      route = "{method} {path_of(pattern)}{query}"
       deserved: List<(TestClient, Int)> = [
         (admin(), bad.status),
         (meg, bad.status),
-        (ann, if is_for_workers { bad.status } else { 403 }),
+        (ann, if is_for_workers(method, pattern) { bad.status } else { 403 }),
         (gone, 401),
         (anonymous(), 401),
       ]
@@ -233,5 +239,146 @@ test "401, 403 and 413 come before an unknown name" {
     expect anonymous().get("/reclaim-queue?status=washable").status() == 401
     expect ann.post("/orders?is_reorder=true", `{"customer":"Ace","design_id":1}`).status() == 403
     expect ann.post("/designs/1/reclaim?color=Red", too_large(`{}`)).status() == 413
+  })
+}
+
+// ## Every route, and every way of sending it a name
+
+// From README.md, and not from the handlers. A route that isn't here takes none.
+table query_names(method: Str, pattern: Str) -> Str {
+  "GET" | "/orders" or "/press-queue" => "limit after status design_id"
+  "GET" | "/screens"                  => "limit after stage"
+  "GET" | "/accounts" or "/designs" or "/drying-times" => "limit after"
+  "GET" | "/reclaim-queue" or "/screens/:id/history" => "limit after"
+  _     | _                           => ""
+}
+
+// Each is a query and the name in it.
+const sample_queries: List<(Text, Text)> = [
+  ("limit=1", "limit"),
+  ("after=", "after"),
+  ("stage=printed", "stage"),
+  ("status=", "status"),
+  ("design_id=1", "design_id"),
+  ("id=2", "id"),
+  ("to=clean", "to"),
+  ("dry_run", "dry_run"),
+  ("&&%6cimit=1&", "limit"),
+  ("Limit=1", "Limit"),
+  ("limit[]=1", "limit[]"),
+  ("limit+=1", "limit "),
+  ("limit%3D1", "limit=1"),
+  ("after;limit=1", "after;limit"),
+  ("?limit=1", "?limit"),
+  ("%zz", "%zz"),
+  ("%00%ff", "\u{0}\u{fffd}"),
+]
+
+test "every route refuses exactly the query names that it doesn't take, and saves nothing" {
+  set_time_limit(120s)
+  with_server(() => {
+    (ann, meg) = (given_two_jobs(), hire("meg", "manager"))
+    _ = (reorder("Harriers", 1), reorder("Ace", 1))
+    before = shop_rows()
+
+    for (method, pattern) in shop_routes() {
+      for (query, name) in sample_queries {
+        target = "{path_of(pattern)}?{query}"
+        reply = meg.call(method, target, "")
+        if query_names(method, pattern).words().has(name) {
+          expect (target, reply.status()) == (target, 200)
+        } else {
+          expect (method, target, unknown_name(reply)) == (method, target, some(name))
+        }
+      }
+
+      callers = [anonymous(), ann]
+      statuses = callers.map(by => by.call(method, "{path_of(pattern)}?x", "").status())
+      expect statuses == [401, if is_for_workers(method, pattern) { 400 } else { 403 }]
+    }
+
+    expect shop_rows() == before
+  })
+}
+
+test "every write refuses an unknown field, or a body that's no object, as an order does" {
+  set_time_limit(120s)
+  with_server(() => {
+    (_, meg) = (given_two_jobs(), hire("meg", "manager"))
+    _ = (reorder("Harriers", 1), reorder("Ace", 1))
+    before = shop_rows()
+
+    for body in [
+      `{"x":1}`,
+      `{"x":null}`,
+      `{"":1}`,
+      `{"x"`,
+      `{} {}`,
+      "[]",
+      "null",
+      "0",
+      " ",
+      "x=1",
+    ] {
+      usual = meg.post("/orders", body)
+      for (method, pattern) in shop_routes().filter(((method, _)) => method != "GET") {
+        reply = meg.call(method, path_of(pattern), body)
+        expect (pattern, body, reply.status(), reply.body) == (pattern, body, 400, usual.body)
+      }
+    }
+
+    expect shop_rows() == before
+  })
+}
+
+test "a write that takes no body accepts an empty one or an empty object, and a bare ?" {
+  body = each("", `{}`, ` { } `)
+  with_server(() => {
+    _ = (given_two_jobs(), reorder("Harriers", 1), reorder("Ace", 1))
+    expect admin().post("/orders/1/fulfill?", body).status() == 200
+    expect admin().post("/orders/2/cancel?", body).status() == 200
+    expect admin().post("/designs/1/reclaim?", body).int_at("reclaimed.size") == 2
+    expect admin().post("/accounts/2/token?", body).status() == 201
+    expect admin().call("DELETE", "/accounts/2/token?", body).status() == 204
+
+    in_chunks = if body.is_empty() { chunk("") } else { chunk(body) + chunk("") }
+    expect finish(begin(admin(), "POST /designs/2/reclaim", chunked) + in_chunks) == 200
+  })
+}
+
+test "an unknown name is refused even if the caller was let in before the body was sent" {
+  (route, body) = each(
+    ("POST /designs/1/reclaim?color=Red", `{}`),
+    ("POST /designs/1/reclaim", `{"color":"Red"}`),
+    ("GET /reclaim-queue?status=washable", `{}`),
+    ("GET /press-queue?stauts=ready", `{}`),
+  )
+  with_server(() => {
+    ann = given_two_jobs()
+    head = begin(ann, route, "content-length: {body.size}\r\nexpect: 100-continue")
+    expect write_bytes("raw", head, 1s).bytes().starts_with("HTTP/1.1 100 ")
+    expect finish(body) == 400
+  })
+}
+
+test "a token that ends while a request with an unknown name is arriving gets 401" {
+  (path, body) = each(("/designs/1/reclaim?color=Red", `{}`), ("/accounts/2/token", `{"x":1}`))
+  with_server(() => {
+    meg = hire("meg", "manager")
+    sent = begin(meg, "POST {path}", chunked) + chunk(body)
+    expect write_bytes("raw", sent, 1s).bytes().is_empty()
+    expect admin().delete("/accounts/2/token").status() == 204
+    expect finish(chunk("")) == 401
+  })
+}
+
+test "an unknown name is refused whatever its idempotency key, and doesn't use that up" {
+  with_server(() => {
+    ann = given_two_jobs().with_header("idempotency-key", "k")
+    for _ in 0..2 {
+      expect unknown_name(ann.post("/designs/1/reclaim?color=Red", "")) == "color"
+      expect unknown_name(ann.post("/designs/1/reclaim", `{"color":"Red"}`)) == "color"
+      expect ann.post("/designs/1/reclaim", "").int_at("reclaimed.size") == 2
+    }
   })
 }
