@@ -18,6 +18,7 @@
 12. A reorder holds every printed screen with its design, whatever its color, and spoiled or not.
 13. A screen is in a design's `reclaimed` list exactly when that request reclaimed it.
 14. Reclaiming a design never touches a screen that has another design, or none.
+15. Apart from the health check, no request succeeds with a query name that its route doesn't take, and no write with a field that it doesn't take.
 
 ## Other rules
 - Managers can move screens too, and a hold or a drying time stops them as it does a worker.
@@ -39,7 +40,10 @@
 - Nothing is renamed or deleted, apart from a design's colors. When someone leaves, revoke their token, and their name stays in the history.
 - Tokens don't expire. Any manager can replace or revoke anyone's, except the admin's, which is the setting ADMIN_TOKEN.
 - A body of over 65,536 bytes gets 413, and saves nothing. A missing or ended token gets 401 instead, and a worker on a manager's route 403.
-- `GET /healthz` says that the server is up, even if the database isn't.
+- A query name that a route doesn't take, even one with no value, gets 400 with `unknown_name` and that `field`, and saves nothing. A write takes none. A 401, 403 or 413 comes first, and any other refusal by the route comes after, even of a used `Idempotency-Key`.
+- A write that takes no body accepts an empty one or `{}`, and refuses any other as the other writes do. A read ignores its body.
+- The drying times accept any `limit` and `after`, and are always all listed.
+- `GET /healthz` ignores its query, and says that the server is up, even if the database isn't.
 - Times are the database's, in UTC and whole milliseconds.
 
 ### Colors

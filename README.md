@@ -79,6 +79,8 @@ A design's name or a screen's label that matches a stored one gets 409, with `na
 
 A body of over 65,536 bytes gets 413.
 
+A query name that a route doesn't take, or a field that a write doesn't, gets 400, with the `code` `unknown_name` and that name as its `field`. No write takes a query. Reclaiming a design, closing an order and changing a token take an empty body or `{}`. Only the health check ignores its query.
+
 A list has up to 100 `items`, or `?limit=`. If it has a `next`, pass that as `?after=` for the rest. To retry a write safely, send the same `Idempotency-Key` header each time. A retry of `POST /accounts/:id/token` is the exception, and makes another token.
 
 Each page of the reclaim queue is read afresh, so a screen whose hold starts or ends between two pages can be on both or on neither. If thousands of reorders hold a page's screens, use a smaller `limit`. The press queue's `?status=` looks at every design that has a pending order, which takes a second or two if there are 20,000.
@@ -133,6 +135,7 @@ The database doesn't know who is writing. So plain SQL can still close an order,
 - That a reorder holds a screen whatever its color, and spoiled or not, and that a design's list of colors is checked and keeps its spellings.
 - Which names match or are blank. Every Unicode character is tried inside a name, and random spellings are entered beside those that an earlier release stored. Twins are also entered at once, by two managers and through two real copies.
 - That a bad request doesn't get 500. Every route but the health check is sent oversized and broken bodies by each kind of caller, and a search generates other requests.
+- That a request with a name that its route doesn't take is refused and saves nothing, and that a 401, 403 or 413 comes first. src/routes.stet takes each route's names from its handler's types, and every route is sent other names in its query, and every write in its body.
 - Finding whose a token is, and their role, and that only managers list accounts. A read that's under way when its token is revoked can finish.
 - That nothing is saved with a token once it has been revoked or replaced, even by a request that began earlier.
 - That no token is stored or logged, that no reply depends on someone else's, and that a caller without one can't tell what the shop holds.

@@ -11,3 +11,7 @@ limits src/main.stet
   only src/stencils may use src/access.screens_to_mark
   only src/names may use src/access.designs_without_keys, src/access.screens_without_keys
   nobody may use db.unchecked
+
+  // A route that's added in another way would ignore what its handler doesn't read.
+  only src/routes may use verbs.Verbs.read, verbs.Verbs.query, verbs.Verbs.change
+  only src/routes may use http.Request.any_sent

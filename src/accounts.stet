@@ -7,19 +7,19 @@ import server/db { Page, Tx }
 import server/http { Created, SignedIn, Staff }
 import server/row
 import server/row_ids { Id }
-import server/verbs { Verbs }
 import ./access { Accounts, Bearer, Issuer, Manager, Role }
 import ./inputs { Paging }
 import ./names { Name }
+import ./routes
 
 pub fn add_routes(edit router: http.Router<Bearer>) {
-  router.read("GET /me", show_own_account)
-  router.read("GET /accounts", list_accounts)
-  router.change("POST /accounts", add_account)
+  routes.read(edit router, "GET /me", show_own_account)
+  routes.read(edit router, "GET /accounts", list_accounts)
+  routes.change(edit router, "POST /accounts", add_account)
 
   // A token is never stored, so a retry can't be sent the same one. It gets a new one.
-  router.change("POST /accounts/:id/token", replace_token, key: :ignored)
-  router.change("DELETE /accounts/:id/token", revoke_token)
+  routes.change(edit router, "POST /accounts/:id/token", replace_token, key: :ignored)
+  routes.change(edit router, "DELETE /accounts/:id/token", revoke_token)
 }
 
 data Account is Json, Row { id: Id<Accounts>, name: Text, role: Role }

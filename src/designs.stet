@@ -5,16 +5,16 @@ import sql { Row }
 import server/db { Page, Tx }
 import server/http { Created, SignedIn }
 import server/row_ids { Id }
-import server/verbs { Verbs }
 import ./access { Bearer, Designs, Manager }
 import ./colors { Colors }
 import ./inputs { Paging }
 import ./names { Name }
+import ./routes
 
 pub fn add_routes(edit router: http.Router<Bearer>) {
-  router.read("GET /designs", list_designs)
-  router.change("POST /designs", add_design)
-  router.change("PUT /designs/:id/colors", set_colors)
+  routes.read(edit router, "GET /designs", list_designs)
+  routes.change(edit router, "POST /designs", add_design)
+  routes.change(edit router, "PUT /designs/:id/colors", set_colors)
 }
 
 pub data Design is Json, Row { id: Id<Designs>, name: Text, colors: List<Text> }

@@ -3,19 +3,21 @@ import json { Json }
 import sql { Row }
 import server/db { Tx }
 import server/http { SignedIn }
-import server/verbs { Verbs }
 import ./access { Bearer, Manager }
+import ./inputs { Paging }
+import ./routes
 import ./stages { DryingSeconds, Stage }
 
 pub fn add_routes(edit router: http.Router<Bearer>) {
-  router.read("GET /drying-times", list_drying_times)
-  router.change("PUT /drying-times/:stage", set_drying_time)
+  routes.read(edit router, "GET /drying-times", list_drying_times)
+  routes.change(edit router, "PUT /drying-times/:stage", set_drying_time)
 }
 
 data DryingTime is Json, Row { stage: Stage, seconds: DryingSeconds }
 data DryingTimes is Json { items: List<DryingTime> }
 
-fn list_drying_times(_: SignedIn<Bearer>) -> DryingTimes {
+// It accepts `limit` and `after`, as every list does, but always gives all four.
+fn list_drying_times(_: SignedIn<Bearer>, _: http.Later<Paging>) -> DryingTimes {
   times = db.all<DryingTime>("select * from {access.drying_times()}")
   DryingTimes { items: times.sorted_by(time => Int(time.stage)) }
 }

@@ -18,6 +18,14 @@ test "each stage starts with a drying time, which only a manager can change" {
   })
 }
 
+test "the drying times are all listed, whatever the limit and after" {
+  with_server(() => {
+    for query in ["limit=1", "limit=0&after=x"] {
+      expect admin().get("/drying-times?{query}").body == admin().get("/drying-times").body
+    }
+  })
+}
+
 test "a drying time is from none up to a year, for a stage that exists" {
   with_server(() => {
     expect admin().put("/drying-times/coated", `{"seconds":0}`).status() == 200

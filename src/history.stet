@@ -3,14 +3,14 @@ import json { Json }
 import sql { Row }
 import server/db { Page, Tx }
 import server/http { SignedIn }
-import server/verbs { Verbs }
 import ./access { Bearer }
 import ./inputs { Paging }
+import ./routes
 import ./screens
 import ./stages { Stage }
 
 pub fn add_routes(edit router: http.Router<Bearer>) {
-  router.query("GET /screens/:id/history", list_changes)
+  routes.query(edit router, "GET /screens/:id/history", list_changes)
 }
 
 data StageChange is Row {

@@ -6,17 +6,17 @@ import json { Json }
 import server/db { Tx }
 import server/http
 import server/row_ids { Id }
-import server/verbs { Verbs }
 import ./access { Bearer, Mover, Screens }
 import ./colors
 import ./holds { Hold }
 import ./names { Name }
+import ./routes
 import ./screens { Screen, ScreenView }
 import ./stages { Refusal, Stage }
 
 pub fn add_routes(edit router: http.Router<Bearer>) {
-  router.change("POST /screens/:id/moves", move_screen)
-  router.change("POST /designs/:id/reclaim", reclaim_design)
+  routes.change(edit router, "POST /screens/:id/moves", move_screen)
+  routes.change(edit router, "POST /designs/:id/reclaim", reclaim_design)
 }
 
 // The caller names the stage, so two workers who make the same move don't move the screen twice.

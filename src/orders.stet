@@ -6,17 +6,17 @@ import server/db { Page, Tx }
 import server/http { Created, SignedIn }
 import server/row
 import server/row_ids { Id }
-import server/verbs { Verbs }
 import ./access { Bearer, Manager, Orders }
 import ./inputs { Paging }
 import ./names { Name }
+import ./routes
 
 pub fn add_routes(edit router: http.Router<Bearer>) {
-  router.read("GET /orders", list_orders)
-  router.read("GET /orders/:id", show_order)
-  router.change("POST /orders", enter_order)
-  router.change("POST /orders/:id/fulfill", fulfill_order)
-  router.change("POST /orders/:id/cancel", cancel_order)
+  routes.read(edit router, "GET /orders", list_orders)
+  routes.read(edit router, "GET /orders/:id", show_order)
+  routes.change(edit router, "POST /orders", enter_order)
+  routes.change(edit router, "POST /orders/:id/fulfill", fulfill_order)
+  routes.change(edit router, "POST /orders/:id/cancel", cancel_order)
 }
 
 type Status = pending | fulfilled | canceled

@@ -4,13 +4,15 @@ import sql { Row }
 import server/db { Page, Tx }
 import server/http { SignedIn }
 import server/row
-import server/verbs { Verbs }
 import ./access { Bearer }
 import ./designs
 import ./inputs { Paging }
+import ./routes
 import ./stages { Condition }
 
-pub fn add_routes(edit router: http.Router<Bearer>) { router.query("GET /press-queue", show_queue) }
+pub fn add_routes(edit router: http.Router<Bearer>) {
+  routes.query(edit router, "GET /press-queue", show_queue)
+}
 
 // ## What's read
 

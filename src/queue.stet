@@ -3,16 +3,19 @@ import json { Json }
 import sql { Row }
 import server/db { Page }
 import server/http { SignedIn }
-import server/verbs { Verbs }
 import ./access { Bearer }
 import ./holds { Hold }
 import ./inputs { Paging }
+import ./routes
 import ./stages { Condition, WashStatus }
 
 pub fn add_routes(edit router: http.Router<Bearer>) {
   // A page lists every reorder under each screen that it holds, which can come to tens of
   // megabytes.
-  router.with(http.Options { cpu: 1s }, group => group.read("GET /reclaim-queue", show_queue))
+  router.with(
+    http.Options { cpu: 1s },
+    group => routes.read(edit group, "GET /reclaim-queue", show_queue),
+  )
 }
 
 data Printed is Row {

@@ -5,16 +5,16 @@ import sql { Row }
 import server/db { Page, Tx }
 import server/http { Created, SignedIn }
 import server/row_ids { Id }
-import server/verbs { Verbs }
 import ./access { Bearer, Manager, Screens }
 import ./inputs { Paging }
 import ./names { Name }
+import ./routes
 import ./stages { Condition, Stage }
 
 pub fn add_routes(edit router: http.Router<Bearer>) {
-  router.read("GET /screens", list_screens)
-  router.query("GET /screens/:id", show_screen)
-  router.change("POST /screens", add_screen)
+  routes.read(edit router, "GET /screens", list_screens)
+  routes.query(edit router, "GET /screens/:id", show_screen)
+  routes.change(edit router, "POST /screens", add_screen)
 }
 
 // A screen as it was at `now`. That's the database's time, so that all copies of the server agree.

@@ -5,15 +5,15 @@ import json { Json }
 import sql
 import server/db { Tx }
 import server/http
-import server/verbs { Verbs }
 import ./access { Bearer, Manager, Mover, Screens }
 import ./colors
 import ./names { Name }
+import ./routes
 import ./screens { ScreenView }
 
 pub fn add_routes(edit router: http.Router<Bearer>) {
-  router.change("PUT /screens/:id/color", correct_color)
-  router.change("PUT /screens/:id/spoiled", mark_spoiled)
+  routes.change(edit router, "PUT /screens/:id/color", correct_color)
+  routes.change(edit router, "PUT /screens/:id/spoiled", mark_spoiled)
 }
 
 data NewColor is Json { color: Name? }

@@ -1,0 +1,126 @@
+// The ways to add a route. The library's own ignore a query name that a handler doesn't read, and
+// the whole body if it reads none. These refuse the request instead, going by the handler's types.
+import error
+import json { Json }
+import serving
+import type_parts
+import url
+import server/db { Recorded, Tx }
+import server/http { Input, Reply }
+import server/marks
+import server/owned
+import server/repeats
+import server/row_ids { Searchable }
+import server/verbs { Caller, Outcome, Route, Verbs }
+import ./access { Bearer }
+
+// ## The verbs
+// Each is the library's verb of that name. W is the handler's caller, and A is its inputs.
+
+pub inline fn read<W: Caller<Bearer>, A: record of Input + Named, R: Reply>(
+  edit router: http.Router<Bearer>,
+  route: Route<http.Reads, Bearer, Strict<W, A>, A, R>,
+  handler: exposed fn(W, ..A) -> R fails error.Error allowing serving.Traceless and marks.InRead,
+) {
+  from handler
+
+  router.read(route, (by: Strict<W, A>, ..inputs) => handler(by.caller, ..inputs))
+}
+
+pub inline fn query<W: Caller<Bearer>, A: record of Input + Named, R: Reply>(
+  edit router: http.Router<Bearer>,
+  route: Route<http.Reads, Bearer, Strict<W, A>, A, R>,
+  handler: readonly fn(W, edit Tx, ..A) -> R fails error.Error allowing serving.Reads,
+) {
+  from handler
+
+  router.query(route, (by: Strict<W, A>, edit tx: Tx, ..inputs) => {
+    handler(by.caller, edit tx, ..inputs)
+  })
+}
+
+pub inline fn change<W: Caller<Bearer>, A: record of Input + Named, O: Searchable + Outcome of Recorded>(
+  edit router: http.Router<Bearer>,
+  route: Route<http.Writes, Bearer, Strict<W, A>, A, O>,
+  handler: pure fn(W, edit Tx, ..A) -> O fails error.Error allowing marks.InTx,
+  key: repeats.Use = :optional,
+) {
+  from handler
+
+  router.change(route, (by: Strict<W, A>, edit tx: Tx, ..inputs) => {
+    handler(by.caller, edit tx, ..inputs)
+  }, key)
+}
+
+// ## The check
+
+// A caller W, whose request has nothing that the inputs A would ignore. The check is part of
+// admitting them, so it comes after a 401 or a 403, and before a retry is answered.
+pub check Strict<W, A> { caller: W }
+
+data Asked { request: http.Request }
+
+pub Strict<W: Caller<Bearer>, A: record of Input + Named> is Caller<Bearer> {
+  checks = W.checks
+  role = W.role
+  may_write = W.may_write
+  fn enter(by: W.By, request: http.Request) { W.enter(by, request) }
+  fn rank(self) -> Int { @caller.rank() }
+
+  fn admit(take by: W.By, asked: Asked, edit tx: W.Tx) -> Strict<W, A> {
+    sent = asked.request.any_sent()
+    given = W.Given { for part<F> => sent.read<F>(part.name) } catch type_parts.Unmet(_) {
+      fail error.bad_request()
+    }
+
+    caller = W.admit(by, given, edit tx)
+    refuse_unread<A>(sent)
+    Strict { caller }
+  }
+}
+
+data NoFields is Json {}
+
+fn refuse_unread<A: record of Input + Named>(sent: http.Sent) {
+  // The library also admits a caller before it has the body, and a 413 has to come first. It admits
+  // them again before any handler runs.
+  body = sent.body() catch error.Error { status: 500, .. } { return }
+
+  var query_names = List<Str>(), reads_body = false
+  for part<F> in A {
+    if F.source is :query { query_names.extend(F.names) }
+    if F.source is :body { reads_body = true }
+  }
+
+  (_, query_string) = sent.request.target().cut('?')
+  for param in url.parse_query(query_string else "") {
+    if not query_names.has(param.name) {
+      fail error.with_field(
+        error.bad_request("isn't a name that this route takes in its query", code: "unknown_name"),
+        param.name,
+      )
+    }
+  }
+
+  if sent.request.may_write() and not reads_body and not body.is_empty() {
+    _ = sent.read<NoFields>()
+  }
+}
+
+// ## The names that an input reads
+// A record's are its fields' own, so don't rename one in its line for `http.Query`.
+
+pub trait Named { const names: List<Str> = [] }
+
+pub owned.Wanted<most> is Named { names = ["after", "limit"] }
+pub http.Later<T: Named> is Named { names = T.names }
+
+every record of Named is Named {
+  names = {
+    var fields = List<Str>()
+    for part in Self { fields.push(part.name) }
+    fields
+  }
+}
+
+every other type is Named {}
