@@ -2,8 +2,8 @@ import tasks
 import time
 import server/scenarios { move_clock, wait }
 import ./shop {
-  admin, expose, given_design, given_printed, given_screen, hire, move, set_drying, skip_drying,
-  stall_writes, with_server,
+  admin, expose, given_design, given_printed, given_screen, given_two_jobs, hire, move, reorder,
+  set_drying, skip_drying, stall_writes, wash, with_server,
 }
 
 with scenarios
@@ -75,7 +75,7 @@ test "a new drying time applies to a screen that's already drying" {
   })
 }
 
-test "exposing needs a design that exists, and no other move takes one" {
+test "exposing needs a design that exists, and coating takes none" {
   with_server(() => {
     (screen, design) = (given_screen("A1"), given_design("Fun Run"))
     set_drying("coated", 0s)
@@ -146,5 +146,102 @@ test "a move is refused if the clock is set back in the middle of it, and can be
     expect ann.get("/screens/{screen}").body == before
     expect move(ann, screen, "clean").status() == 200
     expect ann.get("/screens/{screen}/history").int_at("items.size") == 4
+  })
+}
+
+// ## Naming the design that's to be washed out
+
+const fun_run = 1
+const chess = 2
+const a1 = 1
+const a2 = 2
+const b1 = 3
+
+fn reprint_with_chess(screen: Int) {
+  _ = (
+    move(admin(), screen, "clean"),
+    move(admin(), screen, "coated"),
+    expose(admin(), screen, chess),
+  )
+  expect move(admin(), screen, "printed").int_at("design_id") == chess
+}
+
+test "a move to clean that names a design only reclaims a screen that has it" {
+  with_server(() => {
+    ann = given_two_jobs()
+    reprint_with_chess(a1)
+    before = ann.get("/screens/{a1}").body
+
+    late = wash(ann, a1, fun_run)
+    expect late.status() == 409 and late.text_at("code") == "wrong_design"
+    expect late.text_at("stage") == "printed" and late.text_at("next_stage") == "clean"
+    expect ann.get("/screens/{a1}").body == before
+    expect ann.get("/screens/{a1}/history").int_at("items.size") == 7
+
+    expect wash(ann, a1, chess).status() == 200
+    expect ann.get("/screens/{a1}/history").int_at("items.7.design_id") == chess
+
+    expect wash(ann, a2, fun_run).status() == 200
+    history = ann.get("/screens/{a2}/history")
+    expect history.int_at("items.3.design_id") == fun_run
+      and history.text_at("items.3.color") == "Red"
+    expect move(ann, b1, "clean").status() == 200
+  })
+}
+
+test "a move is refused if the screen gets another design while the request is on its way" {
+  with_server(() => {
+    ann = given_two_jobs()
+    (late, _) = tasks.all(
+      () => wash(ann.with_slow_body(5s), a1, fun_run),
+      () => {
+        wait(500ms)
+        reprint_with_chess(a1)
+      },
+    )
+
+    expect late.status() == 409 and late.text_at("code") == "wrong_design"
+    expect ann.get("/screens/{a1}").text_at("stage") == "printed"
+  })
+}
+
+test "a hold, a drying time and the wrong stage come before the wrong design" {
+  design = each(fun_run, chess)
+  with_server(() => {
+    ann = given_two_jobs()
+    _ = reorder("Knights", chess)
+    held = wash(ann, b1, design)
+    expect held.status() == 409 and held.text_at("code") == "held"
+    expect held.text_at("held_by.0.customer") == "Knights"
+
+    expect admin().post("/orders/1/cancel", "").status() == 200
+    set_drying("printed", 1h)
+    early = wash(ann, b1, design)
+    expect early.status() == 409 and early.text_at("code") == "still_drying"
+    expect early.text_at("ready_at") == ann.get("/screens/{b1}").text_at("ready_at")
+
+    expect wash(ann, given_screen("C1"), design).text_at("code") == "wrong_stage"
+  })
+}
+
+test "a move to clean takes only a design that exists, and one to coated or printed takes none" {
+  with_server(() => {
+    ann = given_two_jobs()
+    for reply in [
+      wash(ann, a2, 999),
+      wash(ann, 999, 999),
+      ann.post("/screens/{a2}/moves?design_id=2", `{"to": "clean"}`),
+    ] {
+      expect reply.status() == 400 and reply.text_at("field") == "design_id"
+    }
+
+    with_color = `{"to": "clean", "design_id": 1, "color": "Red"}`
+    expect ann.post("/screens/{a2}/moves", with_color).status() == 400
+    expect ann.get("/screens/{a2}").text_at("stage") == "printed"
+
+    new = given_screen("C1")
+    expect ann.post("/screens/{new}/moves", `{"to": "coated", "design_id": 1}`).status() == 400
+    _ = (move(ann, new, "coated"), expose(ann, new, chess))
+    expect ann.post("/screens/{new}/moves", `{"to": "printed", "design_id": 2}`).status() == 400
   })
 }

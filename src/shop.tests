@@ -85,6 +85,11 @@ pub fn expose(by: TestClient, screen: Int, design: Int, color: Str? = none) -> R
   by.post("/screens/{screen}/moves", body.finish())
 }
 
+// A move to clean that names the design that the worker saw.
+pub fn wash(by: TestClient, screen: Int, design: Int) -> Reply {
+  by.post("/screens/{screen}/moves", json.object().put("to", "clean").put("design_id", design).finish())
+}
+
 pub fn reclaim(by: TestClient, design: Int) -> Reply { by.post("/designs/{design}/reclaim", "") }
 
 pub fn order(customer: Str, design: Int) -> Reply {
