@@ -107,6 +107,7 @@ type Action =
   | advance(screen: ScreenId, design: DesignId)
   | move_to(screen: ScreenId, stage: StageNumber, design: DesignId)
   | expose_as(screen: ScreenId, design: DesignId, color: Spelling?)
+  | wash(screen: ScreenId, design: DesignId)
   | reclaim(design: DesignId)
   | recolor(screen: ScreenId, color: Spelling)
   | mark(screen: ScreenId, spoiled: Bool)
@@ -152,7 +153,8 @@ fn Model.ready_at(self, screen: ModelScreen) -> Moment? {
   (try screen.moved_at()) + 1m * @drying[screen.stage]
 }
 
-fn Model.refusal(self, screen: ModelScreen, to: Int) -> Refused? {
+// `meant` is the design that a move to clean names, if any.
+fn Model.refusal(self, screen: ModelScreen, to: Int, meant: Int? = none) -> Refused? {
   (next, ready_at, holders) = ((screen.stage + 1) % 4, @ready_at(screen), @holders(screen))
   code = if to != next {
     "wrong_stage"
@@ -160,6 +162,8 @@ fn Model.refusal(self, screen: ModelScreen, to: Int) -> Refused? {
     "still_drying"
   } else if not holders.is_empty() {
     "held"
+  } else if meant is not none and meant != screen.design {
+    "wrong_design"
   } else {
     return none
   }
@@ -271,7 +275,24 @@ fn Model.try_move_as(edit self, id: Int, to: Int, design: Int, typed: Int?) {
     return
   }
 
-  if @refusal(@screens[id - 1], to) is some(refused) {
+  @follow_move(reply, @refusal(@screens[id - 1], to), id, to, design, color)
+}
+
+fn Model.try_wash(edit self, id: Int, design: Int) {
+  refusal = @refusal(@screens[id - 1], clean, design)
+  @follow_move(shop.wash(admin(), id, design), refusal, id, clean, design, none)
+}
+
+fn Model.follow_move(
+  edit self,
+  reply: Reply,
+  refusal: Refused?,
+  id: Int,
+  to: Int,
+  design: Int,
+  color: Int?,
+) {
+  if refusal is some(refused) {
     expect reply.status() == 409 and json.decode<Refused>(reply.body) == refused
     return
   }
@@ -386,6 +407,7 @@ fn Model.act(edit self, action: Action) {
     :advance(id, design) => @try_move(id, (@screens[id - 1].stage + 1) % 4, design)
     :move_to(id, stage, design) => @try_move(id, stage, design)
     :expose_as(id, design, color) => @try_move_as(id, exposed, design, color)
+    :wash(id, design) => @try_wash(id, design)
     :reclaim(design) => @try_reclaim(design)
     :recolor(id, color) => @try_recolor(id, color)
     :mark(id, spoiled) => @try_mark(id, spoiled)
@@ -567,6 +589,29 @@ test "the server agrees with the model on a day of reclaiming whole designs" {
       :pass(1),
       :reclaim(2),
       :reclaim(2),
+    ]
+  )
+}
+
+test "the server agrees with the model on a day of moves that name their design" {
+  check_against_model(
+    colored_start + [
+      :wash(1, 1),  // It's drying, and screen 4 is only exposed.
+      :wash(4, 1),
+      :wash(2, 1),
+      :mark(3, true),
+      :wash(3, 2),
+      :enter(2, false),  // This holds screen 2, but not screen 3.
+      :wash(2, 1),
+      :wash(3, 2),
+      :wash(3, 1),
+      :wash(3, 1),
+      :close_oldest(false),
+      :close_oldest(false),
+      :close_oldest(true),
+      :pass(1),
+      :wash(1, 2),
+      :wash(2, 2),  // The design has colors, and this screen has none.
     ]
   )
 }
