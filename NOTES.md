@@ -19,6 +19,7 @@
 13. A screen is in a design's `reclaimed` list exactly when that request reclaimed it.
 14. Reclaiming a design never touches a screen that has another design, or none.
 15. Apart from the health check, no request succeeds with a query name that its route doesn't take, and no write with a field that it doesn't take.
+16. A move that names a design never reclaims a screen that has another.
 
 ## Other rules
 - Managers can move screens too, and a hold or a drying time stops them as it does a worker.
@@ -32,6 +33,7 @@
 - A closed order stays closed. To undo that, enter a reorder.
 - Within each status, the reclaim queue lists the screen that was printed first at the top, and breaks a tie by id.
 - Each page of either queue is read afresh, and a reclaim is always checked anew.
+- A move to clean may have a `design_id`. If it would otherwise be made but the screen has another design, it gets 409 with `wrong_design`. An id that's no design's gets 400, before any 404 or 409. Only the design is compared, so a screen that has been printed with the same one again is reclaimed.
 - Any refused move of one held screen has `held_by`, whatever its `code`.
 - A screen that's both drying and held is `held` in the reclaim queue. Reclaiming it is refused as `still_drying`, with both `ready_at` and `held_by`.
 - Two designs' names, or two screens' labels, match if they're the same by this rule. Invisible characters (Unicode's default ignorable code points) are left out. Then any run of Unicode white space counts as one space, and none counts at either end. Case is ignored, and so is whether an accented letter was typed as one character or two. A match gets 409, with `name_taken` or `label_taken`.

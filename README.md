@@ -47,7 +47,7 @@ All but `GET /healthz` need a bearer token.
 |-|-|-|
 | `GET /reclaim-queue` | anyone | Each printed screen, with its `color`, `spoiled`, `status` (`washable`, `drying` or `held`, in that order), `ready_at` and `held_by` |
 | `GET /press-queue` | anyone | Each pending order, with its `status` (`ready`, `drying` or `missing`), `ready_at` and `screens`, which has a `color`, `screen_id`, `label` and `ready_at` for each color. It takes `?status=` and `?design_id=` |
-| `POST /screens/:id/moves` | anyone | `to`. If that's `exposed`, a `design_id` too, and a `color` if the design has any |
+| `POST /screens/:id/moves` | anyone | `to`. If that's `exposed`, a `design_id` too, and a `color` if the design has any. If it's `clean`, optionally the `design_id` that you mean to wash out |
 | `POST /designs/:id/reclaim` | anyone | No body. It reclaims the design's screens, and gives them as `reclaimed`, in order of id and not paged |
 | `PUT /screens/:id/spoiled` | anyone | `spoiled`, true or false |
 | `GET /screens`, `/screens/:id`, `/screens/:id/history` | anyone | The list takes `?stage=`. A screen's `ready_at` is null once it's dry |
@@ -62,7 +62,7 @@ All but `GET /healthz` need a bearer token.
 | `GET /accounts`, `POST /accounts` | managers | `name`, and a `role` of `worker` or `manager` |
 | `POST /accounts/:id/token`, `DELETE /accounts/:id/token` | managers | A new token is shown once, and ends the last one |
 
-A refused move gets 409, with the screen's `stage` and `next_stage`, and a `code`: `wrong_stage`, `still_drying` with `ready_at`, or `held` with `held_by`. If the database's clock is set back in the middle of a move, that can get a 409 with only an `error`, and can be tried again.
+A refused move gets 409, with the screen's `stage` and `next_stage`, and a `code`: `wrong_stage`, `still_drying` with `ready_at`, `held` with `held_by`, or else `wrong_design` if a move to clean names a design that the screen doesn't have. **Name the design when you reclaim a screen,** or a late move can wash the next job's. If the database's clock is set back in the middle of a move, that can get a 409 with only an `error`, and can be tried again.
 
 Reclaiming a design leaves any screen that's held, still drying or only exposed, and still gets 200. **So only wash the screens in `reclaimed`.** If any are left, the reply also has `refused`, with each one's `screen_id`, `label` and what a move would have been told. If reorders hold them, it names those once, in `held_by`:
 
@@ -91,9 +91,9 @@ Each page of the reclaim queue is read afresh, so a screen whose hold starts or 
 - They say nothing of the reply to a request that fails, as with a 400, a 404, a lost connection or a refused commit. That a good request doesn't fail is only tested.
 
 *Moving a screen*
-- A move is allowed exactly when it's to the next stage, the screen has had its drying time, and it doesn't reclaim a screen with a pending reorder.
+- A move is allowed exactly when it's to the next stage, the screen has had its drying time, and it doesn't reclaim a screen that has a pending reorder, or another design than the move names.
 - An allowed move is saved once, and gets 200. A refused one changes none of the shop's records, and gets 409.
-- A refusal's JSON has the right `code`, `stage` and `next_stage`. If the screen is printed, `held_by` has exactly its design's pending reorders.
+- A refusal's JSON has the right `code`, `stage` and `next_stage`, and the code is only `wrong_design` if nothing else stops the move. If the screen is printed, `held_by` has exactly its design's pending reorders.
 - A move to the next stage that comes too early is told the first moment at which the screen is dry, as `ready_at`. The reclaim queue and the screen itself show that same time.
 
 *Reclaiming a design*
@@ -127,7 +127,7 @@ Each page of the reclaim queue is read afresh, so a screen whose hold starts or 
 The database doesn't know who is writing. So plain SQL can still close an order, set a drying time, add a twin, change a name or a label, give a design too many colors, clear a screen's color, or record a move as anyone's, and the tables' owner can drop the rules. It can shorten a screen's drying by dating a move from the start of a long transaction. If it gives a history row an id of its own that's too high, that screen's later moves get 500. Rows that were stored before a rule was added aren't checked again, and a screen whose history lacks its last move can be given that row.
 
 **Only tested:**
-- The SQL, including which screens and reorders are found, what a move writes and the queues' order, and the JSON of everything but a refused move. Random sequences of actions are compared with a plain model of the shop: the reply to each move and each design's reclaim, the designs' colors, the screens, their histories, the reclaim queue's order, statuses, times and holders, and the press queue, whole and by each status.
+- The SQL, including which screens and reorders are found, what a move writes and the queues' order, and the JSON of everything but a refused move. Random sequences of actions are compared with a plain model of the shop: the reply to each move, whether or not it names a design, and each design's reclaim, the designs' colors, the screens, their histories, the reclaim queue's order, statuses, times and holders, and the press queue, whole and by each status.
 - That the database's rules refuse what's listed above, and accept a real move.
 - The locks that make a reclaim and a reorder take turns, even if another program enters the reorder. Each is stalled halfway while the other arrives, and two real copies of the server are raced.
 - That a change to a design's colors takes turns with an exposure or a correction, in the same two ways, and that a mark takes turns with a move.

@@ -20,6 +20,7 @@ pub fn add_routes(edit router: http.Router<Bearer>) {
 }
 
 // The caller names the stage, so two workers who make the same move don't move the screen twice.
+// The design is the one to expose. In a move to clean, it's the one that they mean to wash out.
 data Move is Json { to: Stage, design_id: Int? = none, color: Name? = none }
 
 type Outcome = moved(ScreenView) | refused(Refused)
@@ -54,14 +55,14 @@ spec fn gives_reason(refused: Refused, refusal: Refusal) -> Bool {
     :wrong_stage => refused.code == "wrong_stage" and refused.ready_at is none
     :still_drying(at) => refused.code == "still_drying" and refused.ready_at == at
     :held => refused.code == "held" and refused.ready_at is none
+    :wrong_design => refused.code == "wrong_design" and refused.ready_at is none
   }
 }
 
 // A move that the rules allow is made. Any other is told their reason, the screen's stage and its
 // next, and every reorder that holds it. Only an early one is given a time.
-spec fn is_right_reply(reply: Outcome, screen: Screen, holders: [Hold], to: Stage) -> Bool {
-  refusal = stages.refusal(screen.condition, not holders.is_empty(), to, screen.now)
-    else return reply is :moved(_)
+spec fn is_right_reply(reply: Outcome, screen: Screen, holders: [Hold], move: Move) -> Bool {
+  refusal = move_refusal(screen, holders, move) else return reply is :moved(_)
   :refused(refused) = reply else return false
   names_holders = match refused.held_by {
     some(named) => named == holders and not holders.is_empty()
@@ -95,19 +96,25 @@ fn move_screen(mover: Mover, edit tx: Tx, id: Int, move: Move) -> Outcome {
 
   // An exposure's color was chosen under its design's lock. Any other move's is the screen's own.
   claim before save_move(_, _, saved_screen, _, saved_color) {
-    match move.design_id {
-      some(design_id) => any colors.lock_and_choose(_, locked_id, sent) returned chosen {
-        locked_id == design_id and sent == move.color and chosen == saved_color
+    if move.to is :exposed {
+      any colors.lock_and_choose(_, locked_id, sent) returned chosen {
+        move.design_id == locked_id and sent == move.color and chosen == saved_color
       }
-      none => saved_color == saved_screen.color
+    } else {
+      saved_color == saved_screen.color
     }
+  }
+
+  // The harm: a worker says which job they're washing, and another job's stencil goes.
+  claim before save_move(_, _, saved_screen, _, _) {
+    if move.to is :clean and move.design_id is some(meant) { saved_screen.design_id == meant }
   }
 
   // The reply is what the rules say of the screen that was asked for, and of its reorders.
   claim if succeeds {
     any lock_holds(_, checked) returned found {
       (any lock_screen(_, _, locked_id) returned locked { locked_id == id and locked == checked })
-        and is_right_reply(result, checked, found, move.to)
+        and is_right_reply(result, checked, found, move)
     }
   }
 
@@ -120,8 +127,7 @@ fn move_screen(mover: Mover, edit tx: Tx, id: Int, move: Move) -> Outcome {
   check_design(edit tx, move)
   screen = lock_screen(edit tx, mover, id)
   held_by = lock_holds(edit tx, screen)
-  if stages.refusal(screen.condition, not held_by.is_empty(), move.to, screen.now)
-      is some(refusal) {
+  if move_refusal(screen, held_by, move) is some(refusal) {
     return :refused(explain(refusal, screen, held_by))
   }
 
@@ -130,16 +136,38 @@ fn move_screen(mover: Mover, edit tx: Tx, id: Int, move: Move) -> Outcome {
   :moved(screens.find(edit tx, id).view())
 }
 
+fn move_refusal(screen: Screen, held_by: [Hold], move: Move) -> Refusal? {
+  // The stages' refusals come first. The only other is for reclaiming a design that the screen
+  // lacks.
+  claim match stages.refusal(screen.condition, not held_by.is_empty(), move.to, screen.now) {
+    some(refusal) => result == some(refusal)
+    none => if move.to is not :clean
+        or move.design_id is none
+        or move.design_id == screen.design_id {
+      result is none
+    } else {
+      result is some(:wrong_design)
+    }
+  }
+
+  refusal = stages.refusal(screen.condition, not held_by.is_empty(), move.to, screen.now)
+  if refusal is not none or move.to != :clean { return refusal }
+  meant = try move.design_id
+  if screen.design_id == meant { none } else { :wrong_design }
+}
+
 fn check_design(edit tx: Tx, move: Move) {
   error.check(
-    (move.design_id is not none) == (move.to == :exposed),
-    "Send a design_id to expose a screen, and with no other move.",
+    move.to == :clean or (move.design_id is not none) == (move.to == :exposed),
+    "Send a design_id to expose a screen, and none to coat or print one.",
   )
   error.check(move.color is none or move.to == :exposed, "Only send a color to expose a screen.")
   if move.design_id is some(design_id) {
     found = tx.one<Int>("select id from {access.designs()} where id = {design_id}")
     _ = error.check_field("design_id", found, "isn't a design's id")
-    _ = colors.choose(colors.list(edit tx, design_id), move.color)
+    if move.to == :exposed {
+      _ = colors.choose(colors.list(edit tx, design_id), move.color)
+    }
   }
 }
 
@@ -174,7 +202,8 @@ fn lock_holds(edit tx: Tx, screen: Screen) -> List<Hold> {
 // its design's lock. That waits until the move is allowed, since a refused one may hold another
 // design's lock, and two of those could deadlock.
 fn lock_color(edit tx: Tx, screen: Screen, move: Move) -> Text? {
-  design_id = move.design_id else return screen.color
+  if move.to != :exposed { return screen.color }
+  design_id = move.design_id else panic("an exposure has a design")
   colors.lock_and_choose(edit tx, design_id, move.color)
 }
 
@@ -208,12 +237,14 @@ fn explain(refusal: Refusal, screen: Screen, take held_by: List<Hold>) -> Refuse
     :wrong_stage => "wrong_stage"
     :still_drying(_) => "still_drying"
     :held => "held"
+    :wrong_design => "wrong_design"
   }
 
   message: Literal = match refusal {
     :wrong_stage => "That isn't the screen's next stage."
     :still_drying(_) => "The screen hasn't had its drying time."
     :held => "A reorder for the screen's design is pending."
+    :wrong_design => "The screen has another design."
   }
 
   stage = screen.condition.stage

@@ -87,7 +87,10 @@ pub fn expose(by: TestClient, screen: Int, design: Int, color: Str? = none) -> R
 
 // A move to clean that names the design that the worker saw.
 pub fn wash(by: TestClient, screen: Int, design: Int) -> Reply {
-  by.post("/screens/{screen}/moves", json.object().put("to", "clean").put("design_id", design).finish())
+  by.post(
+    "/screens/{screen}/moves",
+    json.object().put("to", "clean").put("design_id", design).finish(),
+  )
 }
 
 pub fn reclaim(by: TestClient, design: Int) -> Reply { by.post("/designs/{design}/reclaim", "") }
