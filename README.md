@@ -132,6 +132,7 @@ The database doesn't know who is writing. So plain SQL can still close an order,
 - The locks that make a reclaim and a reorder take turns, even if another program enters the reorder. Each is stalled halfway while the other arrives, and two real copies of the server are raced.
 - That a change to a design's colors takes turns with an exposure or a correction, in the same two ways, and that a mark takes turns with a move.
 - That a design's reclaim takes turns with a move, a reorder or another reclaim, in the same two ways, and with a correction or a new drying time. It leaves a screen that gets another design while it waits.
+- That a late move which names its design leaves the next job's screen, when its body is held up and when two real copies are raced.
 - That a reorder holds a screen whatever its color, and spoiled or not, and that a design's list of colors is checked and keeps its spellings.
 - Which names match or are blank. Every Unicode character is tried inside a name, and random spellings are entered beside those that an earlier release stored. Twins are also entered at once, by two managers and through two real copies.
 - That a bad request doesn't get 500. Every route but the health check is sent oversized and broken bodies by each kind of caller, and a search generates other requests.

@@ -113,6 +113,29 @@ def race_job(number):
     return washed == screens
 
 
+def race_late_move(number):
+    """A move names the design that it saw, as the screen is reclaimed and printed with the next."""
+    seen, following = (ok("POST", "/designs", {"name": f"{job} {number}"})["id"] for job in ("seen", "next"))
+    path = f"/screens/{printed_screen(f'late {number}', seen)}"
+    wash = {"to": "clean", "design_id": seen}
+
+    def late():
+        time.sleep(number % 10 / 200)  # so that it arrives at each stage
+        return call(1, "POST", f"{path}/moves", wash)[1].get("code", "moved")
+
+    with ThreadPoolExecutor(1) as pool:
+        answer = pool.submit(late)
+        own = call(0, "POST", f"{path}/moves", wash)[1].get("code", "moved")
+        for move in ({"to": "coated"}, {"to": "exposed", "design_id": following}, {"to": "printed"}):
+            ok("POST", f"{path}/moves", move)
+
+    answers = own, answer.result()
+    assert answers in (("wrong_stage", "moved"), ("moved", "wrong_stage"), ("moved", "wrong_design")), answers
+    assert ok("GET", path)["design_id"] == following
+    assert len(ok("GET", f"{path}/history")["items"]) == 7
+    return answers[1] == "wrong_design"
+
+
 def race_twins(number):
     """Each copy is sent its own spelling of a name. Both are as long as a name can be."""
     spellings = [f"{number:03} " + "👕" * 195 + "\u200b", f"{number:03}\u00a0 " + "👕" * 195]
@@ -249,6 +272,8 @@ def main():
         fill_and_read_queue(held)
         washed = sum(race_job(number) for number in range(JOB_RACES))
         print(f"The whole job was washed first in {washed} of {JOB_RACES} races.")
+        late = sum(race_late_move(number) for number in range(JOB_RACES))
+        print(f"The late move found the next job's screen in {late} of {JOB_RACES} races.")
         reclaim_large_job()
     finally:
         for server in servers:
