@@ -1,7 +1,7 @@
 # Notes
 
 ## Open questions about the spec
-- What should reclaiming a design do with screens that are held, still drying or only exposed? It was asked to reclaim them all, but rules 1 to 3 forbid that. For now it leaves those, says why, reclaims the rest and gets 200. So a worker has to read the reply before washing anything. The other choice is to refuse the whole request with 409.
+None.
 
 ## Rules that must always hold
 1. A screen is never reclaimed while a reorder for its design is pending, even one that was entered after the worker looked at the queue. A hold ends only when its reorder is fulfilled or canceled.
@@ -20,6 +20,7 @@
 14. Reclaiming a design never touches a screen that has another design, or none.
 15. Apart from the health check, no request succeeds with a query name that its route doesn't take, and no write with a field that it doesn't take.
 16. A move that names a design never reclaims a screen that has another.
+17. Reclaiming a design leaves its screens that are held, drying or only exposed, says why, reclaims the rest and gets 200.
 
 ## Other rules
 - Managers can move screens too, and a hold or a drying time stops them as it does a worker.

@@ -15,7 +15,9 @@ Postgres 14 or later has to be installed. This builds the server, and runs it at
 
 In production, build it with `stet release`, and set `ADMIN_TOKEN`, `DATABASE_URL`, and if you need them `HOST`, `PORT` and `HOSTS` (the names that it answers to). It creates its own tables, and several copies can share a database. At startup it indexes any names that an earlier release stored, at a few thousand a second. A copy of that release still accepts look-alike names for as long as it runs. Stop any copy from before colors too: it exposes screens without one, and the database refuses it if it moves a screen that has one or reclaims a spoiled one.
 
-`ADMIN_TOKEN` signs in the first manager, who gives everyone else a token. Once the server is up:
+Restoring a backup brings back any token that was ended since, so end those again. Account names can repeat, and nothing records who added an account or closed an order. So check the accounts when a manager leaves.
+
+`ADMIN_TOKEN` should be printable ASCII, with no space or newline at either end. It signs in the first manager, who gives everyone else a token. Once the server is up:
 
     call() { curl -s -H "Authorization: Bearer $1" "127.0.0.1:8080$2" "${@:3}"; echo; }
 
@@ -35,7 +37,7 @@ In production, build it with `stet release`, and set `ADMIN_TOKEN`, `DATABASE_UR
     call $ADMIN_TOKEN /orders --json '{"customer": "Harriers", "design_id": 1, "is_reorder": true}'
     call $ANN /press-queue                                                  # White is missing
     call $ANN /reclaim-queue                                                # A1 is held by Harriers
-    call $ANN /screens/1/moves --json '{"to": "clean"}'                     # 409, with held_by
+    call $ANN /screens/1/moves --json '{"to": "clean", "design_id": 1}'     # 409, with held_by
     call $ANN /designs/1/reclaim -X POST                                    # 200, but A1 is in refused
     call $ADMIN_TOKEN /orders/1/fulfill -X POST
     call $ANN /designs/1/reclaim -X POST                                    # A1 is in reclaimed
@@ -75,13 +77,13 @@ To try those again later, use a new `Idempotency-Key`, or none. The request take
 
 Both `PUT`s on a screen need it to be exposed or printed, and otherwise get 409, with `no_stencil`. **Once a design is given colors, the screens that it already had don't count in the press queue until each is given its color.** They're still held.
 
-A design's name or a screen's label that matches a stored one gets 409, with `name_taken` or `label_taken`. Case, invisible characters, and the kind or number of spaces between words make no difference. Misspellings aren't caught, and nor are letters of other alphabets that look alike. Twins that were stored earlier stay separate designs, so **a reorder for one doesn't hold the other's screens.**
+A design's name or a screen's label that matches a stored one gets 409, with `name_taken` or `label_taken`. Case, invisible characters, and the kind or number of spaces between words make no difference. Misspellings aren't caught, and nor are letters of other alphabets that look alike. Curly and straight apostrophes, kinds of dash, control characters and Turkish capitals (`Işık` and `IŞIK`) can each make a separate design. Emoji that differ only by invisible characters, such as Scotland's flag and England's, match. Twins that were stored earlier stay separate designs. **A reorder for one look-alike doesn't hold the other's screens.**
 
 A body of over 65,536 bytes gets 413.
 
 A query name that a route doesn't take, or a field that a write doesn't, gets 400, with the `code` `unknown_name` and that name as its `field`. No write takes a query. Reclaiming a design, closing an order and changing a token take an empty body or `{}`. Only the health check ignores its query.
 
-A list has up to 100 `items`, or `?limit=`. If it has a `next`, pass that as `?after=` for the rest. To retry a write safely, send the same `Idempotency-Key` header each time. A retry of `POST /accounts/:id/token` is the exception, and makes another token.
+A list has up to 100 `items`, or `?limit=`. If it has a `next`, pass that as `?after=` for the rest. To retry a write safely, send the same `Idempotency-Key` header each time. A key lasts 24 hours, and a later retry runs afresh. A retry of `POST /accounts/:id/token` is the exception, and makes another token.
 
 Each page of the reclaim queue is read afresh, so a screen whose hold starts or ends between two pages can be on both or on neither. If thousands of reorders hold a page's screens, use a smaller `limit`. The press queue's `?status=` looks at every design that has a pending order, which takes a second or two if there are 20,000.
 

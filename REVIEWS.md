@@ -42,3 +42,9 @@ Each was seen, but follows a rule that was chosen or a usual convention. The wor
 4. **Should restoring a backup end the tokens?** A manager's token that was revoked after the dump worked again after the restore, and canceled a reorder. README.md doesn't warn of that.
 5. **Should control characters count in a name?** They do, so `"Fun Run\u001d"` gets 201 beside `"Fun Run"`, and `"\u0001"` isn't blank. That's another way to the twins of the first review's question 1. The rule can also match too much: `Rugby` with Scotland's flag gets `name_taken` after `Rugby` with England's.
 6. **Should an `ADMIN_TOKEN` that ends in a newline be refused at startup?** One read from a file often does. The server starts without complaint, and the admin gets 401.
+
+## The owner's answers, 2027-01-07
+None of the questions above is still open.
+- A name that a route doesn't take is now refused, and a move to clean can name its design.
+- Reclaiming a design and matching names stay as built. README.md gives the limits of matching, and warns of old keys, restored backups, `ADMIN_TOKEN`'s spelling and managers who leave.
+- Everything else stays as it is.
