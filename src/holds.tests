@@ -1,8 +1,8 @@
 import tasks
 import server/scenarios { wait }
 import ./shop {
-  admin, given_design, given_printed, hire, move, order, reorder, skip_drying, stall_writes,
-  with_server,
+  admin, given_design, given_printed, given_two_jobs, hire, move, order, reorder, skip_drying,
+  stall_writes, with_server,
 }
 
 with scenarios
@@ -39,6 +39,19 @@ test "neither a first order nor another design's reorder holds a screen" {
     _ = order("Harriers", run)
     _ = reorder("Knights", chess)
     expect move(admin(), given_printed("A1", run), "clean").status() == 200
+  })
+}
+
+test "an order that follows a canceled first one is a reorder, and holds the screen" {
+  with_server(() => {
+    ann = given_two_jobs()
+    _ = order("Knights", 2)
+    expect admin().post("/orders/1/cancel", "").status() == 200
+    expect order("Knights", 2).json_at("is_reorder") == "true"
+
+    refused = move(ann, 3, "clean")
+    expect refused.status() == 409 and refused.text_at("code") == "held"
+    expect refused.json_at("held_by") == `[{"order_id":2,"customer":"Knights"}]`
   })
 }
 

@@ -245,3 +245,16 @@ test "a move to clean takes only a design that exists, and one to coated or prin
     expect ann.post("/screens/{new}/moves", `{"to": "printed", "design_id": 2}`).status() == 400
   })
 }
+
+test "only the design is compared, so a screen that's printed again in another color is reclaimed" {
+  with_server(() => {
+    ann = given_two_jobs()
+    _ = (move(ann, a1, "clean"), move(ann, a1, "coated"), expose(ann, a1, fun_run, "Red"))
+    expect move(ann, a1, "printed").status() == 200
+
+    expect wash(ann, a1, fun_run).status() == 200
+    history = ann.get("/screens/{a1}/history")
+    expect history.int_at("items.7.design_id") == fun_run
+    expect history.text_at("items.7.color") == "Red"
+  })
+}

@@ -4,8 +4,8 @@ import tasks
 import server/scenarios { Reply, TestClient, anonymous, move_clock, wait }
 import ./shop {
   admin, column, expose, given_coated, given_design, given_fun_run, given_printed, given_screen,
-  hire, move, order, race_replies, reclaim, reorder, set_color, set_drying, set_spoiled,
-  skip_drying, stall_writes, with_server,
+  given_two_jobs, hire, move, order, race_replies, reclaim, reorder, set_color, set_drying,
+  set_spoiled, skip_drying, stall_writes, with_server,
 }
 
 with scenarios
@@ -134,6 +134,27 @@ test "a reorder holds all of a design's screens, spoiled or not, until it's clos
 
     _ = admin().post("/orders/1/fulfill", "")
     expect labels(reclaim(ann, fun_run)) == "A1 A2 A3"
+  })
+}
+
+test "a reclaim that left its screens uses up its idempotency key, so a new try needs another" {
+  with_server(() => {
+    ann = given_two_jobs()
+    (key_a, key_b) =
+      (ann.with_header("idempotency-key", "a"), ann.with_header("idempotency-key", "b"))
+    _ = reorder("Harriers", fun_run)
+    first = reclaim(key_a, fun_run)
+    expect labels(first, "refused") == "A1 A2"
+    expect column(first, "refused", "code").all(code => code == `"held"`)
+
+    expect admin().post("/orders/1/fulfill", "").status() == 200
+    retry = reclaim(key_a, fun_run)
+    expect retry.status() == 200 and retry.body == first.body
+    other = reclaim(key_a, 2)
+    expect other.status() == 409 and other.text_at("code") == "key_reused"
+    expect labels(ann.get("/screens?stage=printed"), "items") == "A1 A2 B1"
+
+    expect labels(reclaim(key_b, fun_run)) == "A1 A2"
   })
 }
 

@@ -47,6 +47,18 @@ test "a change of token that's too large gets 413, and the token still works" {
   })
 }
 
+test "a list refuses a limit that isn't from 1 to 100, and an after that it never gave" {
+  with_server(() => {
+    ann = given_two_jobs()
+    for limit in [0, 101] {
+      refused = ann.get("/reclaim-queue?limit={limit}")
+      expect refused.status() == 400 and refused.text_at("field") == "limit"
+    }
+
+    expect ann.get("/reclaim-queue?after=zzz").status() == 400
+  })
+}
+
 // ## Every route, caller and way of sending a body
 
 // A request's headers about its body, what's sent of that, and the status that it deserves.
@@ -230,6 +242,22 @@ test "a read refuses a filter that it doesn't have, and takes those that it does
     ] {
       expect (path, ann.get(path).status()) == (path, 200)
     }
+  })
+}
+
+test "an empty name is unknown too, and the reply has no field" {
+  with_server(() => {
+    refused = given_two_jobs().get("/reclaim-queue?=1")
+    expect refused.status() == 400 and refused.text_at("code") == "unknown_name"
+    expect not refused.body.contains(`"field"`)
+  })
+}
+
+test "a read ignores its body" {
+  with_server(() => {
+    ann = given_two_jobs()
+    reply = ann.call("GET", "/screens", `{"stage": "clean"}`)
+    expect reply.int_at("items.size") == 3 and reply.body == ann.get("/screens").body
   })
 }
 

@@ -125,7 +125,7 @@ pub fn given_two_jobs() -> TestClient {
   fun_run = admin().post("/designs", `{"name":"Fun Run","colors":["White","Red"]}`).int_at("id")
   _ = (given_printed("A1", fun_run, "White"), given_printed("A2", fun_run, "Red"))
   _ = given_printed("B1", given_design("Chess Club"))
-  hire("ann")
+  hire("Ann")
 }
 
 // The JSON of one field of each item in a list.
