@@ -53,15 +53,15 @@ fn find_bearer(take hash: [u8; 32]) -> auth.LookupResult<Bearer> {
 
 // The callers of the routes that write. Signing in comes before a request's body has arrived, so
 // these check the token again, in the transaction. A request needs one to get a table to write to.
-// A Mover is anyone who is signed in, and can move screens or mark one as spoiled.
-pub check Mover { by: SignedIn<Bearer> }
+// An Employee is anyone who is signed in, whether a worker or a manager.
+pub check Employee { by: SignedIn<Bearer> }
 pub check Manager { by: Staff<Bearer> }
 
-pub Mover is verbs.Caller<Bearer> {
+pub Employee is verbs.Caller<Bearer> {
   checks = ["token"]
-  fn admit(take by: SignedIn<Bearer>, _given: (), edit tx: Tx) -> Mover {
+  fn admit(take by: SignedIn<Bearer>, _given: (), edit tx: Tx) -> Employee {
     hold_token(edit tx, by)
-    Mover { by }
+    Employee { by }
   }
 }
 
@@ -215,10 +215,10 @@ pub fn screens_without_keys() -> sql.Writable<Screens, sql.Everyone> {
 }
 
 // package.stet lets only moves.stet call this.
-pub fn screens_to_move(_: Mover) -> sql.Writable<Screens, sql.Everyone> { Screens.rows() }
+pub fn screens_to_move(_: Employee) -> sql.Writable<Screens, sql.Everyone> { Screens.rows() }
 
 // package.stet lets only stencils.stet call this.
-pub fn screens_to_mark(_: Mover) -> sql.Writable<Screens, sql.Everyone> { Screens.rows() }
+pub fn screens_to_mark(_: Employee) -> sql.Writable<Screens, sql.Everyone> { Screens.rows() }
 
 pub type StageChanges {}
 
@@ -230,8 +230,8 @@ StageChanges is tables.OfMember {
 pub fn stage_changes() -> sql.Rows<StageChanges> { StageChanges.whole().shared().read_only() }
 
 // A change that's added to these is recorded as the caller's. Only moves.stet may call this.
-pub fn own_stage_changes(mover: Mover) -> sql.Writable<StageChanges> {
-  StageChanges.writable(mover.by.owner())
+pub fn own_stage_changes(employee: Employee) -> sql.Writable<StageChanges> {
+  StageChanges.writable(employee.by.owner())
 }
 
 pub type Orders {}

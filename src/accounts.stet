@@ -8,9 +8,8 @@ import server/http { Created, SignedIn, Staff }
 import server/row
 import server/row_ids { Id }
 import ./access { Accounts, Bearer, Issuer, Manager, Role }
-import ./inputs { Paging }
 import ./names { Name }
-import ./routes
+import ./routes { Paging }
 
 pub fn add_routes(edit router: http.Router<Bearer>) {
   routes.read(edit router, "GET /me", show_own_account)

@@ -7,9 +7,8 @@ import server/http { Created, SignedIn }
 import server/row_ids { Id }
 import ./access { Bearer, Designs, Manager }
 import ./colors { Colors }
-import ./inputs { Paging }
 import ./names { Name }
-import ./routes
+import ./routes { Paging }
 
 pub fn add_routes(edit router: http.Router<Bearer>) {
   routes.read(edit router, "GET /designs", list_designs)

@@ -4,8 +4,7 @@ import sql { Row }
 import server/db { Tx }
 import server/http { SignedIn }
 import ./access { Bearer, Manager }
-import ./inputs { Paging }
-import ./routes
+import ./routes { Paging }
 import ./stages { DryingSeconds, Stage }
 
 pub fn add_routes(edit router: http.Router<Bearer>) {

@@ -4,8 +4,7 @@ import sql { Row }
 import server/db { Page, Tx }
 import server/http { SignedIn }
 import ./access { Bearer }
-import ./inputs { Paging }
-import ./routes
+import ./routes { Paging }
 import ./screens
 import ./stages { Stage }
 

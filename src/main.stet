@@ -18,7 +18,7 @@ import ./moves
 import ./names
 import ./orders
 import ./press_queue
-import ./queue
+import ./reclaim_queue
 import ./screens
 import ./stencils
 
@@ -55,7 +55,7 @@ fn add_routes(edit router: http.Router<Bearer>) {
   stencils.add_routes(edit router)
   history.add_routes(edit router)
   orders.add_routes(edit router)
-  queue.add_routes(edit router)
+  reclaim_queue.add_routes(edit router)
   press_queue.add_routes(edit router)
   router.health("/healthz", () => true)
 }

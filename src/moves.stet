@@ -6,7 +6,7 @@ import json { Json }
 import server/db { Tx }
 import server/http
 import server/row_ids { Id }
-import ./access { Bearer, Mover, Screens }
+import ./access { Bearer, Employee, Screens }
 import ./colors
 import ./holds { Hold }
 import ./names { Name }
@@ -75,7 +75,7 @@ spec fn is_right_reply(reply: Outcome, screen: Screen, holders: [Hold], move: Mo
     and refused.next_stage == screen.condition.stage.next()
 }
 
-fn move_screen(mover: Mover, edit tx: Tx, id: Int, move: Move) -> Outcome {
+fn move_screen(employee: Employee, edit tx: Tx, id: Int, move: Move) -> Outcome {
   // What's saved is the move that was asked for, and only if the rules allow it for the screen and
   // the reorders that were read under their locks.
   claim before save_move(_, _, saved_screen, saved_move, _) {
@@ -125,14 +125,14 @@ fn move_screen(mover: Mover, edit tx: Tx, id: Int, move: Move) -> Outcome {
   }
 
   check_design(edit tx, move)
-  screen = lock_screen(edit tx, mover, id)
+  screen = lock_screen(edit tx, employee, id)
   held_by = lock_holds(edit tx, screen)
   if move_refusal(screen, held_by, move) is some(refusal) {
     return :refused(explain(refusal, screen, held_by))
   }
 
   color = lock_color(edit tx, screen, move)
-  save_move(edit tx, mover, screen, move, color)
+  save_move(edit tx, employee, screen, move, color)
   :moved(screens.find(edit tx, id).view())
 }
 
@@ -172,14 +172,14 @@ fn check_design(edit tx: Tx, move: Move) {
 }
 
 // Keeps the screen and its drying time from changing until the commit, and returns them.
-fn lock_screen(edit tx: Tx, mover: Mover, id: Int) -> Screen {
+fn lock_screen(edit tx: Tx, employee: Employee, id: Int) -> Screen {
   claim before screens.find(_, _) { access.lock_drying_time returned _ }
   claim if succeeds {
     any screens.find(_, found_id) returned found { found_id == id and result == found }
   }
 
   stage = error.found(
-    tx.one<Stage>("select stage from {access.screens_to_move(mover)} where id = {id} for update")
+    tx.one<Stage>("select stage from {access.screens_to_move(employee)} where id = {id} for update")
   )
   access.lock_drying_time(edit tx, stage)
   screens.find(edit tx, id)
@@ -207,7 +207,7 @@ fn lock_color(edit tx: Tx, screen: Screen, move: Move) -> Text? {
   colors.lock_and_choose(edit tx, design_id, move.color)
 }
 
-fn save_move(edit tx: Tx, mover: Mover, screen: Screen, move: Move, color: Text?) {
+fn save_move(edit tx: Tx, employee: Employee, screen: Screen, move: Move, color: Text?) {
   design_id = match move.to {
     :exposed => move.design_id
     :printed => screen.design_id
@@ -219,13 +219,13 @@ fn save_move(edit tx: Tx, mover: Mover, screen: Screen, move: Move, color: Text?
   kept_color = if has_stencil { color } else { none }
   spoiled = has_stencil and screen.spoiled
   tx.must_change("""
-    update {access.screens_to_move(mover)}
+    update {access.screens_to_move(employee)}
     set stage = {move.to}, design_id = {design_id}, color = {kept_color}, spoiled = {spoiled},
       moved_at = {screen.now}
     where id = {screen.id}
     """)
   tx.execute("""
-    insert into {access.own_stage_changes(mover)}
+    insert into {access.own_stage_changes(employee)}
       (screen_id, from_stage, to_stage, design_id, color, moved_at)
     values ({screen.id}, {screen.condition.stage}, {move.to}, {design_id else screen.design_id},
       {color}, {screen.now})
@@ -276,7 +276,7 @@ spec fn lists_exactly<T: Exact + Equal>(shown: List<T>?, items: [T]) -> Bool {
 }
 
 // Reclaims each of the design's screens that a move would, and says why it leaves the others.
-fn reclaim_design(mover: Mover, edit tx: Tx, id: Int) -> DesignReclaimed {
+fn reclaim_design(employee: Employee, edit tx: Tx, id: Int) -> DesignReclaimed {
   // Of the screens and reorders that were read under their locks, it washes out the screens that
   // the rules let go, and the reply has those, an explanation for each other, and the reorders.
   claim if succeeds {
@@ -309,20 +309,20 @@ fn reclaim_design(mover: Mover, edit tx: Tx, id: Int) -> DesignReclaimed {
   }
 
   _ = error.found(tx.one<Int>("select id from {access.designs()} where id = {id}"))
-  locked = lock_screens_of(edit tx, mover, id)
+  locked = lock_screens_of(edit tx, employee, id)
   held_by = lock_holds_on_any(edit tx, locked, id)
 
   washable = locked.filter(screen => reclaim_refusal(screen, held_by) is none)
   refused = locked.filter_map(screen => explain_if_refused(screen, held_by))
   DesignReclaimed {
-    reclaimed: wash_out(edit tx, mover, washable),
+    reclaimed: wash_out(edit tx, employee, washable),
     refused: if refused.is_empty() { none } else { refused },
     held_by: if held_by.is_empty() { none } else { held_by },
   }
 }
 
 // Moves the screens to clean, and returns them as they then are.
-fn wash_out(edit tx: Tx, mover: Mover, washable: [Screen]) -> List<ScreenView> {
+fn wash_out(edit tx: Tx, employee: Employee, washable: [Screen]) -> List<ScreenView> {
   // Each is saved once, with its own color, and nothing else is written.
   claim before save_move(_, _, saved_screen, saved_move, saved_color) {
     washable.get(save_move.calls.size) == some(saved_screen)
@@ -343,7 +343,7 @@ fn wash_out(edit tx: Tx, mover: Mover, washable: [Screen]) -> List<ScreenView> {
   }
 
   for screen in washable {
-    save_move(edit tx, mover, screen, Move { to: :clean }, screen.color)
+    save_move(edit tx, employee, screen, Move { to: :clean }, screen.color)
   }
 
   screens.find_all(edit tx, washable.map(screen => screen.id.value)).map(screen => screen.view())
@@ -373,7 +373,7 @@ fn explain_if_refused(screen: Screen, held_by: [Hold]) -> RefusedScreen? {
 // Like `lock_screen`, for each screen that has the design, in order of id. Postgres leaves out one
 // that loses the design while this waits for it. They're read by id and not by design, since one
 // that has been exposed meanwhile isn't locked.
-fn lock_screens_of(edit tx: Tx, mover: Mover, design_id: Int) -> List<Screen> {
+fn lock_screens_of(edit tx: Tx, employee: Employee, design_id: Int) -> List<Screen> {
   claim before screens.find_all(_, wanted) {
     access.lock_drying_time(_, Stage.printed) returned _
       and any db.Tx.all<Int>(_, _) returned found { wanted == found }
@@ -384,7 +384,7 @@ fn lock_screens_of(edit tx: Tx, mover: Mover, design_id: Int) -> List<Screen> {
   }
 
   ids = tx.all<Int>("""
-    select id from {access.screens_to_move(mover)} where design_id = {design_id}
+    select id from {access.screens_to_move(employee)} where design_id = {design_id}
     order by id for update
     """)
   access.lock_drying_time(edit tx, :printed)

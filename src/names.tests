@@ -32,7 +32,8 @@ fn Kind.listed(self) -> List<Text> {
   List.filled_by(page.int_at("items.size"), i => page.text_at("items.{i}.{@field}"))
 }
 
-// What the last release wrote, whose key ignored only case and the spaces at either end.
+// What the releases before `match_key` wrote. Their key ignored only case and the spaces at either
+// end.
 fn Kind.old_insert(self, name: Str) -> Sql {
   match self {
     :design => "insert into design (name, name_key) values ({name}, {unicode.name_key(name)})"
@@ -139,7 +140,7 @@ test "twins and blank names that were stored earlier keep working, and can't be 
   })
 }
 
-test "a name can't match one that a copy of the last release has stored since the upgrade" {
+test "a name can't match one that a copy from before match keys has stored since the upgrade" {
   kind = each(Kind.all)
   with_server(() => {
     with db.Pool = db.new_pool(), db.Db = test_db.of_scene() {

@@ -7,9 +7,8 @@ import server/http { Created, SignedIn }
 import server/row
 import server/row_ids { Id }
 import ./access { Bearer, Manager, Orders }
-import ./inputs { Paging }
 import ./names { Name }
-import ./routes
+import ./routes { Paging }
 
 pub fn add_routes(edit router: http.Router<Bearer>) {
   routes.read(edit router, "GET /orders", list_orders)

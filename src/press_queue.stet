@@ -6,8 +6,7 @@ import server/http { SignedIn }
 import server/row
 import ./access { Bearer }
 import ./designs
-import ./inputs { Paging }
-import ./routes
+import ./routes { Paging }
 import ./stages { Condition }
 
 pub fn add_routes(edit router: http.Router<Bearer>) {

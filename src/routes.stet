@@ -14,6 +14,9 @@ import server/row_ids { Searchable }
 import server/verbs { Caller, Outcome, Route, Verbs }
 import ./access { Bearer }
 
+// A list's `after` and `limit`, from the query string.
+pub type Paging = owned.Wanted<100>
+
 // ## The verbs
 // Each is the library's verb of that name. W is the handler's caller, and A is its inputs.
 

@@ -6,9 +6,8 @@ import server/db { Page, Tx }
 import server/http { Created, SignedIn }
 import server/row_ids { Id }
 import ./access { Bearer, Manager, Screens }
-import ./inputs { Paging }
 import ./names { Name }
-import ./routes
+import ./routes { Paging }
 import ./stages { Condition, Stage }
 
 pub fn add_routes(edit router: http.Router<Bearer>) {

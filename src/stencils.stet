@@ -5,7 +5,7 @@ import json { Json }
 import sql
 import server/db { Tx }
 import server/http
-import ./access { Bearer, Manager, Mover, Screens }
+import ./access { Bearer, Manager, Employee, Screens }
 import ./colors
 import ./names { Name }
 import ./routes
@@ -35,8 +35,8 @@ fn correct_color(manager: Manager, edit tx: Tx, id: Int, new: NewColor) -> Scree
 
 data Mark is Json { spoiled: Bool }
 
-fn mark_spoiled(mover: Mover, edit tx: Tx, id: Int, mark: Mark) -> ScreenView {
-  all = access.screens_to_mark(mover)
+fn mark_spoiled(employee: Employee, edit tx: Tx, id: Int, mark: Mark) -> ScreenView {
+  all = access.screens_to_mark(employee)
   _ = lock_stencil(edit tx, all, id)
   tx.must_change("update {all} set spoiled = {mark.spoiled} where id = {id}")
   screens.find(edit tx, id).view()

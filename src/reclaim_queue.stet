@@ -5,8 +5,7 @@ import server/db { Page }
 import server/http { SignedIn }
 import ./access { Bearer }
 import ./holds { Hold }
-import ./inputs { Paging }
-import ./routes
+import ./routes { Paging }
 import ./stages { Condition, WashStatus }
 
 pub fn add_routes(edit router: http.Router<Bearer>) {
