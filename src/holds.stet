@@ -5,6 +5,7 @@ import server/db { Tx }
 import server/row
 import server/row_ids { Id }
 import ./access { Orders }
+import ./screens { Screen }
 
 pub data Hold is Json, Row { order_id: Id<Orders>, customer: Text }
 
@@ -25,4 +26,19 @@ pub fn lock_and_list(edit tx: Tx, design_id: Int) -> List<Hold> {
     select id as order_id, customer from {pending_reorders()} where design_id = {design_id}
     order by id
     """)
+}
+
+// Like `lock_and_list`, for these screens, which all have the design. Only a printed screen can be
+// held, so if none is printed, this finds nothing and takes no lock.
+pub fn lock_if_printed(edit tx: Tx, screens: [Screen], design_id: Int?) -> List<Hold> {
+  claim if succeeds {
+    if screens.any(screen => screen.condition.stage is :printed) {
+      any lock_and_list(_, held_id) returned found { design_id == held_id and result == found }
+    } else {
+      result.is_empty()
+    }
+  }
+
+  if not screens.any(screen => screen.condition.stage is :printed) { return [] }
+  lock_and_list(edit tx, design_id else panic("a printed screen has a design"))
 }

@@ -64,13 +64,8 @@ spec fn gives_reason(refused: Refused, refusal: Refusal) -> Bool {
 spec fn is_right_reply(reply: Outcome, screen: Screen, holders: [Hold], move: Move) -> Bool {
   refusal = move_refusal(screen, holders, move) else return reply is :moved(_)
   :refused(refused) = reply else return false
-  names_holders = match refused.held_by {
-    some(named) => named == holders and not holders.is_empty()
-    none => holders.is_empty()
-  }
-
   gives_reason(refused, refusal)
-    and names_holders
+    and lists_exactly(refused.held_by, holders)
     and refused.stage == screen.condition.stage
     and refused.next_stage == screen.condition.stage.next()
 }
@@ -83,8 +78,9 @@ fn move_screen(employee: Employee, edit tx: Tx, id: Int, move: Move) -> Outcome 
       and (any lock_screen(_, _, locked_id) returned locked {
         locked_id == id and locked == saved_screen
       })
-      and any lock_holds(_, checked) returned found {
-        checked == saved_screen
+      and any holds.lock_if_printed(_, checked, held_id) returned found {
+        checked == [saved_screen]
+          and held_id == saved_screen.design_id
           and stages.refusal(
             saved_screen.condition,
             not found.is_empty(),
@@ -112,9 +108,12 @@ fn move_screen(employee: Employee, edit tx: Tx, id: Int, move: Move) -> Outcome 
 
   // The reply is what the rules say of the screen that was asked for, and of its reorders.
   claim if succeeds {
-    any lock_holds(_, checked) returned found {
-      (any lock_screen(_, _, locked_id) returned locked { locked_id == id and locked == checked })
-        and is_right_reply(result, checked, found, move)
+    any lock_screen(_, _, locked_id) returned locked {
+      locked_id == id and any holds.lock_if_printed(_, checked, held_id) returned found {
+        checked == [locked]
+          and held_id == locked.design_id
+          and is_right_reply(result, locked, found, move)
+      }
     }
   }
 
@@ -126,7 +125,7 @@ fn move_screen(employee: Employee, edit tx: Tx, id: Int, move: Move) -> Outcome 
 
   check_design(edit tx, move)
   screen = lock_screen(edit tx, employee, id)
-  held_by = lock_holds(edit tx, screen)
+  held_by = holds.lock_if_printed(edit tx, [screen], screen.design_id)
   if move_refusal(screen, held_by, move) is some(refusal) {
     return :refused(explain(refusal, screen, held_by))
   }
@@ -183,19 +182,6 @@ fn lock_screen(edit tx: Tx, employee: Employee, id: Int) -> Screen {
   )
   access.lock_drying_time(edit tx, stage)
   screens.find(edit tx, id)
-}
-
-fn lock_holds(edit tx: Tx, screen: Screen) -> List<Hold> {
-  claim if succeeds and screen.condition.stage is :printed {
-    any holds.lock_and_list(_, design_id) returned found {
-      screen.design_id == design_id and result == found
-    }
-  }
-
-  claim if succeeds and screen.condition.stage is not :printed { result.is_empty() }
-
-  if screen.condition.stage != :printed { return [] }
-  holds.lock_and_list(edit tx, screen.design_id else panic("a printed screen has a design"))
 }
 
 // Returns the color that's exposed, printed or washed out. An exposure's is checked again, under
@@ -255,7 +241,7 @@ fn explain(refusal: Refusal, screen: Screen, take held_by: List<Hold>) -> Refuse
     stage,
     next_stage: stage.next(),
     ready_at,
-    held_by: if held_by.is_empty() { none } else { held_by },
+    held_by: unless_empty(held_by),
   }
 }
 
@@ -271,6 +257,11 @@ data DesignReclaimed is Json {
 
 data RefusedScreen is Json { screen_id: Id<Screens>, label: Text, why: Flat<Refused> }
 
+// A reply leaves out a list that would be empty.
+fn unless_empty<T>(take items: List<T>) -> List<T>? {
+  if items.is_empty() { none } else { items }
+}
+
 spec fn lists_exactly<T: Exact + Equal>(shown: List<T>?, items: [T]) -> Bool {
   if shown is some(list) { list == items and not items.is_empty() } else { items.is_empty() }
 }
@@ -280,7 +271,7 @@ fn reclaim_design(employee: Employee, edit tx: Tx, id: Int) -> DesignReclaimed {
   // Of the screens and reorders that were read under their locks, it washes out the screens that
   // the rules let go, and the reply has those, an explanation for each other, and the reorders.
   claim if succeeds {
-    any lock_holds_on_any(_, checked, held_id) returned found {
+    any holds.lock_if_printed(_, checked, held_id) returned found {
       held_id == id
         and (any lock_screens_of(_, _, locked_id) returned listed {
           locked_id == id and listed == checked
@@ -310,14 +301,14 @@ fn reclaim_design(employee: Employee, edit tx: Tx, id: Int) -> DesignReclaimed {
 
   _ = error.found(tx.one<Int>("select id from {access.designs()} where id = {id}"))
   locked = lock_screens_of(edit tx, employee, id)
-  held_by = lock_holds_on_any(edit tx, locked, id)
+  held_by = holds.lock_if_printed(edit tx, locked, id)
 
   washable = locked.filter(screen => reclaim_refusal(screen, held_by) is none)
   refused = locked.filter_map(screen => explain_if_refused(screen, held_by))
   DesignReclaimed {
     reclaimed: wash_out(edit tx, employee, washable),
-    refused: if refused.is_empty() { none } else { refused },
-    held_by: if held_by.is_empty() { none } else { held_by },
+    refused: unless_empty(refused),
+    held_by: unless_empty(held_by),
   }
 }
 
@@ -389,19 +380,4 @@ fn lock_screens_of(edit tx: Tx, employee: Employee, design_id: Int) -> List<Scre
     """)
   access.lock_drying_time(edit tx, :printed)
   screens.find_all(edit tx, ids)
-}
-
-fn lock_holds_on_any(edit tx: Tx, locked: [Screen], design_id: Int) -> List<Hold> {
-  claim if succeeds {
-    if locked.any(screen => screen.condition.stage is :printed) {
-      any holds.lock_and_list(_, held_id) returned found {
-        held_id == design_id and result == found
-      }
-    } else {
-      result.is_empty()
-    }
-  }
-
-  if not locked.any(screen => screen.condition.stage is :printed) { return [] }
-  holds.lock_and_list(edit tx, design_id)
 }
