@@ -11,7 +11,7 @@ import ./colors
 import ./holds { Hold }
 import ./names { Name }
 import ./routes
-import ./screens { Screen, ScreenView }
+import ./screens { Screen, ScreenView, Stencil }
 import ./stages { Refusal, Stage }
 
 pub fn add_routes(edit router: http.Router<Bearer>) {
@@ -19,9 +19,62 @@ pub fn add_routes(edit router: http.Router<Bearer>) {
   routes.change(edit router, "POST /designs/:id/reclaim", reclaim_design)
 }
 
+// ## What's asked for
+
 // The caller names the stage, so two workers who make the same move don't move the screen twice.
-// The design is the one to expose. In a move to clean, it's the one that they mean to wash out.
-data Move is Json { to: Stage, design_id: Int? = none, color: Name? = none }
+data MoveBody is Json { to: Stage, design_id: Int? = none, color: Name? = none }
+
+type Move =
+  | coat
+  | expose(design_id: Int, color: Name?)
+  | print
+  | reclaim(expected_design_id: Int?)  // the design that the worker means to wash out
+
+// Fails with 400 if the body lacks a field that its move needs, or has one that it doesn't take.
+fn MoveBody.move(self) -> Move {
+  move: Move = match (@to, @design_id) {
+    (:coated, none) => :coat
+    (:exposed, some(design_id)) => :expose(design_id, @color)
+    (:printed, none) => :print
+    (:clean, expected) => :reclaim(expected)
+    else =>
+      fail error.bad_request("Send a design_id to expose a screen, and none to coat or print one.")
+  }
+
+  error.check(@color is none or move is :expose(_, _), "Only send a color to expose a screen.")
+  move
+}
+
+// Fails with 400 unless the design exists, and has the color that it's to be exposed as.
+fn Move.check_design_and_color(self, edit tx: Tx) {
+  match self {
+    :expose(design_id, color) => {
+      check_design_exists(edit tx, design_id)
+      _ = colors.choose(colors.list(edit tx, design_id), color)
+    }
+    :reclaim(some(design_id)) => check_design_exists(edit tx, design_id)
+    :coat | :print | :reclaim(none) => {}
+  }
+}
+
+fn check_design_exists(edit tx: Tx, id: Int) {
+  found = tx.one<Int>("select id from {access.designs()} where id = {id}")
+  _ = error.check_field("design_id", found, "isn't a design's id")
+}
+
+fn Move.expects_other_design(self, screen: Screen) -> Bool {
+  self is :reclaim(some(expected)) and screen.design_id != expected
+}
+
+// Returns what's exposed, printed or washed out. An exposure's color is checked again, under its
+// design's lock. That waits until the move is allowed, since a refused one may hold another
+// design's lock, and two of those could deadlock.
+fn Move.choose_stencil(self, edit tx: Tx, screen: Screen) -> Stencil {
+  :expose(design_id, color) = self else return screen.stencil()
+  Stencil { design_id, color: colors.lock_and_choose(edit tx, design_id, color) }
+}
+
+// ## The reply
 
 type Outcome = moved(ScreenView) | refused(Refused)
 
@@ -55,26 +108,37 @@ spec fn gives_reason(refused: Refused, refusal: Refusal) -> Bool {
     :wrong_stage => refused.code == "wrong_stage" and refused.ready_at is none
     :still_drying(at) => refused.code == "still_drying" and refused.ready_at == at
     :held => refused.code == "held" and refused.ready_at is none
-    :wrong_design => refused.code == "wrong_design" and refused.ready_at is none
   }
 }
 
 // A move that the rules allow is made. Any other is told their reason, the screen's stage and its
-// next, and every reorder that holds it. Only an early one is given a time.
-spec fn is_right_reply(reply: Outcome, screen: Screen, holders: [Hold], move: Move) -> Bool {
-  refusal = move_refusal(screen, holders, move) else return reply is :moved(_)
+// next, and every reorder that holds it. Only an early one is given a time. The stages' reasons
+// come first, and the only other is for reclaiming a design that the screen lacks.
+spec fn is_right_reply(reply: Outcome, screen: Screen, holders: [Hold], body: MoveBody) -> Bool {
+  refusal = stages.refusal(screen.condition, not holders.is_empty(), body.to, screen.now)
+  names_other_design =
+    body.to is :clean and body.design_id is not none and body.design_id != screen.design_id
+  if refusal is none and not names_other_design { return reply is :moved(_) }
+
   :refused(refused) = reply else return false
-  gives_reason(refused, refusal)
+  has_right_reason = match refusal {
+    some(reason) => gives_reason(refused, reason)
+    none => refused.code == "wrong_design" and refused.ready_at is none
+  }
+
+  has_right_reason
     and lists_exactly(refused.held_by, holders)
     and refused.stage == screen.condition.stage
     and refused.next_stage == screen.condition.stage.next()
 }
 
-fn move_screen(employee: Employee, edit tx: Tx, id: Int, move: Move) -> Outcome {
+// ## The route
+
+fn move_screen(employee: Employee, edit tx: Tx, id: Int, body: MoveBody) -> Outcome {
   // What's saved is the move that was asked for, and only if the rules allow it for the screen and
   // the reorders that were read under their locks.
-  claim before save_move(_, _, saved_screen, saved_move, _) {
-    saved_move == move
+  claim before save_move(_, _, saved_screen, saved_to, _) {
+    saved_to == body.to
       and (any lock_screen(_, _, locked_id) returned locked {
         locked_id == id and locked == saved_screen
       })
@@ -84,26 +148,28 @@ fn move_screen(employee: Employee, edit tx: Tx, id: Int, move: Move) -> Outcome 
           and stages.refusal(
             saved_screen.condition,
             not found.is_empty(),
-            move.to,
+            body.to,
             saved_screen.now,
           ) is none
       }
   }
 
-  // An exposure's color was chosen under its design's lock. Any other move's is the screen's own.
-  claim before save_move(_, _, saved_screen, _, saved_color) {
-    if move.to is :exposed {
-      any colors.lock_and_choose(_, locked_id, sent) returned chosen {
-        move.design_id == locked_id and sent == move.color and chosen == saved_color
-      }
+  // An exposure is of the design that was sent, and its color was chosen under that design's lock.
+  // Any other move's design and color are the screen's own.
+  claim before save_move(_, _, saved_screen, _, stencil) {
+    if body.to is :exposed {
+      stencil.design_id == body.design_id
+        and any colors.lock_and_choose(_, locked_id, sent) returned chosen {
+          body.design_id == locked_id and sent == body.color and chosen == stencil.color
+        }
     } else {
-      saved_color == saved_screen.color
+      stencil.design_id == saved_screen.design_id and stencil.color == saved_screen.color
     }
   }
 
   // The harm: a worker says which job they're washing, and another job's stencil goes.
   claim before save_move(_, _, saved_screen, _, _) {
-    if move.to is :clean and move.design_id is some(meant) { saved_screen.design_id == meant }
+    if body.to is :clean and body.design_id is some(meant) { saved_screen.design_id == meant }
   }
 
   // The reply is what the rules say of the screen that was asked for, and of its reorders.
@@ -112,7 +178,7 @@ fn move_screen(employee: Employee, edit tx: Tx, id: Int, move: Move) -> Outcome 
       locked_id == id and any holds.lock_if_printed(_, checked, held_id) returned found {
         checked == [locked]
           and held_id == locked.design_id
-          and is_right_reply(result, locked, found, move)
+          and is_right_reply(result, locked, found, body)
       }
     }
   }
@@ -123,51 +189,20 @@ fn move_screen(employee: Employee, edit tx: Tx, id: Int, move: Move) -> Outcome 
     save_move.calls.size == if result is :moved(_) { 1 } else { 0 }
   }
 
-  check_design(edit tx, move)
+  move = body.move()
+  move.check_design_and_color(edit tx)
+
   screen = lock_screen(edit tx, employee, id)
   held_by = holds.lock_if_printed(edit tx, [screen], screen.design_id)
-  if move_refusal(screen, held_by, move) is some(refusal) {
-    return :refused(explain(refusal, screen, held_by))
+  if stages.refusal(screen.condition, not held_by.is_empty(), body.to, screen.now) is some(why) {
+    return :refused(explain(why, screen, held_by))
   }
 
-  color = lock_color(edit tx, screen, move)
-  save_move(edit tx, employee, screen, move, color)
+  if move.expects_other_design(screen) { return :refused(wrong_design(screen)) }
+
+  stencil = move.choose_stencil(edit tx, screen)
+  save_move(edit tx, employee, screen, body.to, stencil)
   :moved(screens.find(edit tx, id).view())
-}
-
-fn move_refusal(screen: Screen, held_by: [Hold], move: Move) -> Refusal? {
-  // The stages' refusals come first. The only other is for reclaiming a design that the screen
-  // lacks.
-  claim match stages.refusal(screen.condition, not held_by.is_empty(), move.to, screen.now) {
-    some(refusal) => result == some(refusal)
-    none => if move.to is not :clean
-        or move.design_id is none
-        or move.design_id == screen.design_id {
-      result is none
-    } else {
-      result is some(:wrong_design)
-    }
-  }
-
-  refusal = stages.refusal(screen.condition, not held_by.is_empty(), move.to, screen.now)
-  if refusal is not none or move.to != :clean { return refusal }
-  meant = try move.design_id
-  if screen.design_id == meant { none } else { :wrong_design }
-}
-
-fn check_design(edit tx: Tx, move: Move) {
-  error.check(
-    move.to == :clean or (move.design_id is not none) == (move.to == :exposed),
-    "Send a design_id to expose a screen, and none to coat or print one.",
-  )
-  error.check(move.color is none or move.to == :exposed, "Only send a color to expose a screen.")
-  if move.design_id is some(design_id) {
-    found = tx.one<Int>("select id from {access.designs()} where id = {design_id}")
-    _ = error.check_field("design_id", found, "isn't a design's id")
-    if move.to == :exposed {
-      _ = colors.choose(colors.list(edit tx, design_id), move.color)
-    }
-  }
 }
 
 // Keeps the screen and its drying time from changing until the commit, and returns them.
@@ -184,65 +219,43 @@ fn lock_screen(edit tx: Tx, employee: Employee, id: Int) -> Screen {
   screens.find(edit tx, id)
 }
 
-// Returns the color that's exposed, printed or washed out. An exposure's is checked again, under
-// its design's lock. That waits until the move is allowed, since a refused one may hold another
-// design's lock, and two of those could deadlock.
-fn lock_color(edit tx: Tx, screen: Screen, move: Move) -> Text? {
-  if move.to != :exposed { return screen.color }
-  design_id = move.design_id else panic("an exposure has a design")
-  colors.lock_and_choose(edit tx, design_id, move.color)
-}
-
-fn save_move(edit tx: Tx, employee: Employee, screen: Screen, move: Move, color: Text?) {
-  design_id = match move.to {
-    :exposed => move.design_id
-    :printed => screen.design_id
-    :clean | :coated => none
-  }
-
-  // The color and the mark belong to the stencil, and are washed out with it.
-  has_stencil = design_id is not none
-  kept_color = if has_stencil { color } else { none }
-  spoiled = has_stencil and screen.spoiled
+// `stencil` is what the move exposes, prints or washes out. The history keeps it either way.
+fn save_move(edit tx: Tx, employee: Employee, screen: Screen, to: Stage, stencil: Stencil) {
+  // The mark belongs to the stencil, and is washed out with it.
+  (kept, spoiled) = if to == :clean { (Stencil {}, false) } else { (stencil, screen.spoiled) }
   tx.must_change("""
     update {access.screens_to_move(employee)}
-    set stage = {move.to}, design_id = {design_id}, color = {kept_color}, spoiled = {spoiled},
+    set stage = {to}, design_id = {kept.design_id}, color = {kept.color}, spoiled = {spoiled},
       moved_at = {screen.now}
     where id = {screen.id}
     """)
   tx.execute("""
     insert into {access.own_stage_changes(employee)}
       (screen_id, from_stage, to_stage, design_id, color, moved_at)
-    values ({screen.id}, {screen.condition.stage}, {move.to}, {design_id else screen.design_id},
-      {color}, {screen.now})
+    values ({screen.id}, {screen.condition.stage}, {to}, {stencil.design_id}, {stencil.color},
+      {screen.now})
     """)
 }
 
-fn explain(refusal: Refusal, screen: Screen, take held_by: List<Hold>) -> Refused {
-  code: Literal = match refusal {
-    :wrong_stage => "wrong_stage"
-    :still_drying(_) => "still_drying"
-    :held => "held"
-    :wrong_design => "wrong_design"
-  }
-
-  message: Literal = match refusal {
-    :wrong_stage => "That isn't the screen's next stage."
-    :still_drying(_) => "The screen hasn't had its drying time."
-    :held => "A reorder for the screen's design is pending."
-    :wrong_design => "The screen has another design."
-  }
-
+fn Refused.new(screen: Screen, code: Literal, message: Literal) -> Refused {
   stage = screen.condition.stage
-  ready_at = if refusal is :still_drying(at) { some(at) } else { none }
-  Refused {
-    error: message,
-    code,
-    stage,
-    next_stage: stage.next(),
-    ready_at,
-    held_by: unless_empty(held_by),
+  Refused { error: message, code, stage, next_stage: stage.next(), ready_at: none, held_by: none }
+}
+
+fn explain(refusal: Refusal, screen: Screen, take held_by: List<Hold>) -> Refused {
+  refused = match refusal {
+    :wrong_stage => Refused(screen, "wrong_stage", "That isn't the screen's next stage.")
+    :still_drying(_) => Refused(screen, "still_drying", "The screen hasn't had its drying time.")
+    :held => Refused(screen, "held", "A reorder for the screen's design is pending.")
   }
+
+  ready_at = if refusal is :still_drying(at) { some(at) } else { none }
+  Refused { ..refused, ready_at, held_by: unless_empty(held_by) }
+}
+
+// For a reclaim that nothing else stops, so the screen is dry and isn't held.
+fn wrong_design(screen: Screen) -> Refused {
+  Refused(screen, "wrong_design", "The screen has another design.")
 }
 
 // ## Reclaiming a design's screens
@@ -314,11 +327,12 @@ fn reclaim_design(employee: Employee, edit tx: Tx, id: Int) -> DesignReclaimed {
 
 // Moves the screens to clean, and returns them as they then are.
 fn wash_out(edit tx: Tx, employee: Employee, washable: [Screen]) -> List<ScreenView> {
-  // Each is saved once, with its own color, and nothing else is written.
-  claim before save_move(_, _, saved_screen, saved_move, saved_color) {
+  // Each is saved once, with its own design and color, and nothing else is written.
+  claim before save_move(_, _, saved_screen, saved_to, stencil) {
     washable.get(save_move.calls.size) == some(saved_screen)
-      and saved_move == Move { to: :clean }
-      and saved_color == saved_screen.color
+      and saved_to is :clean
+      and stencil.design_id == saved_screen.design_id
+      and stencil.color == saved_screen.color
   }
 
   claim if succeeds { save_move.calls.size == washable.size }
@@ -334,7 +348,7 @@ fn wash_out(edit tx: Tx, employee: Employee, washable: [Screen]) -> List<ScreenV
   }
 
   for screen in washable {
-    save_move(edit tx, employee, screen, Move { to: :clean }, screen.color)
+    save_move(edit tx, employee, screen, :clean, screen.stencil())
   }
 
   screens.find_all(edit tx, washable.map(screen => screen.id.value)).map(screen => screen.view())

@@ -27,6 +27,11 @@ pub data Screen is Row {
   now: Moment,
 }
 
+// What's fixed in a screen's emulsion. A clean or coated screen has neither a design nor a color.
+pub data Stencil { design_id: Int? = none, color: Text? = none }
+
+pub fn Screen.stencil(self) -> Stencil { Stencil { design_id: @design_id, color: @color } }
+
 // Times are kept in whole milliseconds, so that those in a reply are exact. `now()` wouldn't do,
 // since it stands still while a transaction waits for a lock.
 pub fn rows() -> sql.Rows<Screen> {

@@ -32,8 +32,7 @@ pub fn Condition.drying_until(self, now: Moment) -> Moment? {
   if now - since < needed { since + needed } else { none }
 }
 
-// `refusal` gives the first three. The last depends on the design that a move names.
-pub type Refusal = wrong_stage | still_drying(Moment) | held | wrong_design
+pub type Refusal = wrong_stage | still_drying(Moment) | held
 
 spec fn is_one_step(from: Stage, to: Stage) -> Bool {
   (from is :clean and to is :coated)

@@ -42,11 +42,11 @@ fn mark_spoiled(employee: Employee, edit tx: Tx, id: Int, mark: Mark) -> ScreenV
   screens.find(edit tx, id).view()
 }
 
-data Stencil is sql.Row { id: Int, design_id: Int? }
+data Locked is sql.Row { id: Int, design_id: Int? }
 
 // Keeps the screen from moving until the commit, and returns its design's id. It has one exactly
 // while it's exposed or printed.
 fn lock_stencil(edit tx: Tx, all: sql.Writable<Screens, sql.Everyone>, id: Int) -> Int {
-  error.found(tx.find_for_update<Stencil>(all, id)).design_id
+  error.found(tx.find_for_update<Locked>(all, id)).design_id
     else fail error.conflict("The screen isn't exposed or printed.", code: "no_stencil")
 }
