@@ -7,7 +7,8 @@ limits src/main.stet
 
   // One file says which rows a statement can reach. Plain SQL can reach any (stet doc POSTGRES).
   only src/access may use server/tables
-  only src/moves may use src/access.screens_to_move, src/access.own_stage_changes
+  only src/stage_changes may use src/access.screens_to_move, src/access.own_stage_changes
+  only src/moves, src/reclaims may use src/stage_changes.stet
   only src/stencils may use src/access.screens_to_mark
   only src/names may use src/access.designs_without_keys, src/access.screens_without_keys
   nobody may use db.unchecked

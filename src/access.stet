@@ -214,7 +214,7 @@ pub fn screens_without_keys() -> sql.Writable<Screens, sql.Everyone> {
   Screens.rows().where("match_key is null")
 }
 
-// package.stet lets only moves.stet call this.
+// package.stet lets only stage_changes.stet call this.
 pub fn screens_to_move(_: Employee) -> sql.Writable<Screens, sql.Everyone> { Screens.rows() }
 
 // package.stet lets only stencils.stet call this.
@@ -229,7 +229,8 @@ StageChanges is tables.OfMember {
 
 pub fn stage_changes() -> sql.Rows<StageChanges> { StageChanges.whole().shared().read_only() }
 
-// A change that's added to these is recorded as the caller's. Only moves.stet may call this.
+// A change that's added to these is recorded as the caller's. Only stage_changes.stet may call
+// this.
 pub fn own_stage_changes(employee: Employee) -> sql.Writable<StageChanges> {
   StageChanges.writable(employee.by.owner())
 }

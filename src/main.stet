@@ -19,11 +19,13 @@ import ./names
 import ./orders
 import ./press_queue
 import ./reclaim_queue
+import ./reclaims
 import ./screens
+import ./stage_changes
 import ./stencils
 
 // No route saves a move without the checks that these two make.
-claim never uses moves.save_move except [moves.move_screen, moves.reclaim_design]
+claim never uses stage_changes.save_move except [moves.move_screen, reclaims.reclaim_design]
 
 // No request writes until it holds its token, so none can save anything after that's revoked.
 claim before db.Db.write() inside http.run_route, names.fill_keys {
@@ -52,6 +54,7 @@ fn add_routes(edit router: http.Router<Bearer>) {
   drying.add_routes(edit router)
   screens.add_routes(edit router)
   moves.add_routes(edit router)
+  reclaims.add_routes(edit router)
   stencils.add_routes(edit router)
   history.add_routes(edit router)
   orders.add_routes(edit router)

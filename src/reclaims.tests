@@ -1,4 +1,3 @@
-// Reclaiming a design's screens in one request.
 import sql
 import tasks
 import server/scenarios { Reply, TestClient, anonymous, move_clock, wait }
