@@ -40,6 +40,8 @@ fn add_design(manager: Manager, edit tx: Tx, new: NewDesign) -> Created<Design> 
   taken = error.conflict("A design already has that name.", code: "name_taken")
   if names.is_taken(edit tx, names.of_designs(), new.name) { fail taken }
 
+  // The key goes in twice. `match_key` is for searches, and the unique `name_key` stops a twin
+  // that's being entered at the same time. `names.Stored` says why one column can't do both.
   key = names.key(new.name)
   id = tx.execute_one<Id<Designs>>("""
     insert into {access.designs_for_manager(manager)} (name, name_key, match_key)

@@ -15,7 +15,8 @@ pub fn add_routes(edit router: http.Router<Bearer>) {
 data DryingTime is Json, Row { stage: Stage, seconds: DryingSeconds }
 data DryingTimes is Json { items: List<DryingTime> }
 
-// It accepts `limit` and `after`, as every list does, but always gives all four.
+// It accepts `limit` and `after`, as every list does, but always gives all four. Without `Paging`,
+// those would be refused as unknown names. `Later` leaves them unread, so no value is refused.
 fn list_drying_times(_: SignedIn<Bearer>, _: http.Later<Paging>) -> DryingTimes {
   times = db.all<DryingTime>("select * from {access.drying_times()}")
   DryingTimes { items: times.sorted_by(time => Int(time.stage)) }

@@ -19,6 +19,11 @@ pub fn key(name: Str) -> Text {
   unicode.name_key(unicode.words(visible).join(" "))
 }
 
+// A design or a screen keeps its key in two columns, and a new row has the same one in both.
+// - `name_key` or `label_key` is unique, which stops twins that are entered at once. But the keys
+//   that early releases put there ignore only case and outer spaces, so a search would miss some.
+// - `match_key` is by today's rule, so it's what is searched. It can't be unique, since those
+//   releases stored twins, and it's null in their rows until `fill_keys` has run.
 pub data Stored is Row { id: Int, name: Text, match_key: Text? }
 
 pub fn of_designs() -> sql.Rows<Stored> { "select id, name, match_key from {access.designs()}" }

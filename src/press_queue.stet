@@ -5,6 +5,7 @@ import server/db { Page, Tx }
 import server/http { SignedIn }
 import server/row
 import ./access { Bearer }
+import ./clock
 import ./designs
 import ./routes { Paging }
 import ./stages { Condition }
@@ -214,7 +215,7 @@ fn show_queue(
     }
   }
 
-  now = row.required(tx.one<Moment>("select date_trunc('milliseconds', clock_timestamp())"))
+  now = row.required(tx.one<Moment>("select {clock.now}"))
   page = tx.page<Pending>(filter.orders(now), "id", paging.page())
   design_ids = page.items.map(order => order.design_id)
   best = tx.all<Usable>("select * from {best_screens(now)} where design_id = any({design_ids})")

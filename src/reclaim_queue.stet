@@ -4,6 +4,7 @@ import sql { Row }
 import server/db { Page }
 import server/http { SignedIn }
 import ./access { Bearer }
+import ./clock
 import ./holds { Hold }
 import ./routes { Paging }
 import ./stages { Condition, WashStatus }
@@ -30,11 +31,13 @@ data Printed is Row {
   held_by: json.AsText<List<Hold>>,
 }
 
+// The rows share one time. If each read the clock, a screen could be called washable below one that
+// was printed before it and is called drying.
 fn printed_screens() -> sql.Rows<Printed> {
   """
     select screen.id, screen.label, screen.design_id, design.name as design_name,
       screen.color, screen.spoiled, screen.stage, screen.moved_at, drying_time.seconds as drying_seconds,
-      date_trunc('milliseconds', statement_timestamp()) as now,
+      {clock.statement_start} as now,
       screen.design_id in (select customer_order.design_id from {holds.pending_reorders()}) as is_held,
       (select coalesce(json_agg(
           json_build_object('order_id', customer_order.id, 'customer', customer_order.customer)

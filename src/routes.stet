@@ -18,7 +18,8 @@ import ./access { Bearer }
 pub type Paging = owned.Wanted<100>
 
 // ## The verbs
-// Each is the library's verb of that name. W is the handler's caller, and A is its inputs.
+// Each is the library's verb of that name, with the handler's caller wrapped in a `Strict`. W is
+// that caller's type, and A is a record of the handler's other inputs.
 
 pub inline fn read<W: Caller<Bearer>, A: record of Input + Named, R: Reply>(
   edit router: http.Router<Bearer>,
@@ -61,8 +62,11 @@ pub inline fn change<W: Caller<Bearer>, A: record of Input + Named, O: Searchabl
 // admitting them, so it comes after a 401 or a 403, and before a retry is answered.
 pub check Strict<W, A> { caller: W }
 
+// What `Strict.admit` has the library read for it. That's the whole request, since it needs every
+// name that was sent, and not only those that it expects.
 data Asked { request: http.Request }
 
+// It asks of a caller just what W does, and only `admit` adds anything.
 pub Strict<W: Caller<Bearer>, A: record of Input + Named> is Caller<Bearer> {
   checks = W.checks
   role = W.role
@@ -70,6 +74,9 @@ pub Strict<W: Caller<Bearer>, A: record of Input + Named> is Caller<Bearer> {
   fn enter(by: W.By, request: http.Request) { W.enter(by, request) }
   fn rank(self) -> Int { @caller.rank() }
 
+  // The library only knows of this `admit`, so this does for W what the library would have done. It
+  // reads the inputs that W's `admit` takes, a field at a time, and calls that. The names are
+  // checked last, so that someone who may not call the route is told that first.
   fn admit(take by: W.By, asked: Asked, edit tx: W.Tx) -> Strict<W, A> {
     sent = asked.request.any_sent()
     given = W.Given { for part<F> => sent.read<F>(part.name) } catch type_parts.Unmet(_) {
@@ -82,11 +89,15 @@ pub Strict<W: Caller<Bearer>, A: record of Input + Named> is Caller<Bearer> {
   }
 }
 
+// Reading a body as this refuses any field, in the words that the other writes use.
 data NoFields is Json {}
 
+// Fails with 400 if the query has a name that none of the inputs A reads, or if a write that takes
+// no body was sent one that isn't `{}`. The library checks a body that a handler does read.
 fn refuse_unread<A: record of Input + Named>(sent: http.Sent) {
-  // The library also admits a caller before it has the body, and a 413 has to come first. It admits
-  // them again before any handler runs.
+  // The library also admits a caller before the body has arrived, and reading it then fails with
+  // 500. That isn't a fault, and nothing is checked yet, since a 413 has to come first. The caller
+  // is admitted again before any handler runs, and the check is made then.
   body = sent.body() catch error.Error { status: 500, .. } { return }
 
   var query_names = List<Str>(), reads_body = false
@@ -111,13 +122,15 @@ fn refuse_unread<A: record of Input + Named>(sent: http.Sent) {
 }
 
 // ## The names that an input reads
-// A record's are its fields' own, so don't rename one in its line for `http.Query`.
 
+// The query names that an input's type takes, which the library doesn't make known. They're worked
+// out when the program is built. Every input has a list, but only a query's is used.
 pub trait Named { const names: List<Str> = [] }
 
 pub owned.Wanted<most> is Named { names = ["after", "limit"] }
 pub http.Later<T: Named> is Named { names = T.names }
 
+// A record's names are its fields' own, so don't rename one in its line for `http.Query`.
 every record of Named is Named {
   names = {
     var fields = List<Str>()

@@ -6,6 +6,7 @@ import server/db { Page, Tx }
 import server/http { Created, SignedIn }
 import server/row_ids { Id }
 import ./access { Bearer, Manager, Screens }
+import ./clock
 import ./names { Name }
 import ./routes { Paging }
 import ./stages { Condition, Stage }
@@ -16,7 +17,7 @@ pub fn add_routes(edit router: http.Router<Bearer>) {
   routes.change(edit router, "POST /screens", add_screen)
 }
 
-// A screen as it was at `now`. That's the database's time, so that all copies of the server agree.
+// A screen as it was at `now`, by the database's clock.
 pub data Screen is Row {
   id: Id<Screens>,
   label: Text,
@@ -32,12 +33,9 @@ pub data Stencil { design_id: Int? = none, color: Text? = none }
 
 pub fn Screen.stencil(self) -> Stencil { Stencil { design_id: @design_id, color: @color } }
 
-// Times are kept in whole milliseconds, so that those in a reply are exact. `now()` wouldn't do,
-// since it stands still while a transaction waits for a lock.
 pub fn rows() -> sql.Rows<Screen> {
   """
-    select screen.*, drying_time.seconds as drying_seconds,
-      date_trunc('milliseconds', clock_timestamp()) as now
+    select screen.*, drying_time.seconds as drying_seconds, {clock.now} as now
     from {access.screens()} join {access.drying_times()} using (stage)
     """
 }
@@ -100,6 +98,8 @@ fn add_screen(manager: Manager, edit tx: Tx, new: NewScreen) -> Created<ScreenVi
   taken = error.conflict("A screen already has that label.", code: "label_taken")
   if names.is_taken(edit tx, names.of_screens(), new.label) { fail taken }
 
+  // The key goes in twice. `match_key` is for searches, and the unique `label_key` stops a twin
+  // that's being entered at the same time. `names.Stored` says why one column can't do both.
   key = names.key(new.label)
   id = tx.execute_one<Int>("""
     insert into {access.screens_for_manager(manager)} (label, label_key, match_key)
