@@ -2,12 +2,13 @@
 import tasks
 import server/access_test { Customer }
 import server/request_search
-import server/scenarios { anonymous, wait }
+import server/scenarios { anonymous }
 import server/test_db
 import server/two_worlds
+import ./races { overlap, race, saving_order, while_stalled }
 import ./shop {
   admin, expose, given_design, given_fun_run, given_printed, given_screen, hire, move, order,
-  reclaim, reorder, set_color, set_colors, set_spoiled, skip_drying, stall_writes, with_server,
+  reclaim, reorder, set_color, set_colors, set_spoiled, skip_drying, with_server,
 }
 
 with scenarios
@@ -134,12 +135,9 @@ test "no write is saved once its token has been revoked or replaced, even if it 
     lists = ["/accounts", "/designs", "/drying-times", "/screens", "/orders"]
     before = lists.map(list => admin().get(list).body)
 
-    (late, ended) = tasks.all(
-      () => meg.with_slow_body(1s).call(method, path, body),
-      () => {
-        wait(500ms)
-        admin().call(ending, "/accounts/3/token", "")
-      },
+    (late, ended) = overlap(
+      first: () => meg.with_slow_body(1s).call(method, path, body),
+      second: () => admin().call(ending, "/accounts/3/token", ""),
     )
 
     expect ended.status() == if ending == "DELETE" { 204 } else { 201 }
@@ -153,14 +151,10 @@ test "a revocation waits for a write that has passed its checks, so nothing is s
     meg = hire("meg", "manager")
     _ = reorder("Harriers", given_design("Fun Run"))
 
-    (_, closed, status_once_revoked) = tasks.all(
-      () => stall_writes("lock table customer_order in share mode"),
-      () => {
-        wait(500ms)
-        meg.post("/orders/1/cancel", "")
-      },
-      () => {
-        wait(1s)
+    (closed, status_once_revoked) = race(
+      stall_at: saving_order,
+      first: () => meg.post("/orders/1/cancel", ""),
+      second: () => {
         expect admin().delete("/accounts/2/token").status() == 204
         admin().get("/orders/1").text_at("status")
       },
@@ -173,12 +167,9 @@ test "a revocation waits for a write that has passed its checks, so nothing is s
 test "of two managers who revoke each other at once, one stays" {
   with_server(() => {
     managers = [hire("meg", "manager"), hire("max", "manager")]
-    (_, statuses) = tasks.all(
-      () => stall_writes("lock table account in share mode"),
-      () => {
-        wait(500ms)
-        tasks.map_index(2, i => managers[i].delete("/accounts/{3 - i}/token").status())
-      },
+    statuses = while_stalled(
+      "lock table account in share mode",
+      () => tasks.map_index(2, i => managers[i].delete("/accounts/{3 - i}/token").status()),
     )
 
     expect statuses.sorted() == [204, 401]

@@ -1,5 +1,5 @@
-import tasks
-import server/scenarios { anonymous, checkpoint, count_writes_containing, wait }
+import server/scenarios { anonymous, checkpoint, count_writes_containing }
+import ./races { overlap }
 import ./shop { admin, admin_token, hire, with_server, with_token }
 
 with scenarios
@@ -66,12 +66,9 @@ test "the admin's token can't be replaced or revoked by a request" {
 test "a manager whose token is revoked can't get a new one by a request that they'd begun" {
   with_server(() => {
     meg = hire("meg", "manager")
-    (renewal, revocation) = tasks.all(
-      () => meg.with_slow_body(1s).post("/accounts/2/token", "\{}"),
-      () => {
-        wait(500ms)
-        admin().delete("/accounts/2/token")
-      },
+    (renewal, revocation) = overlap(
+      first: () => meg.with_slow_body(1s).post("/accounts/2/token", "\{}"),
+      second: () => admin().delete("/accounts/2/token"),
     )
 
     expect revocation.status() == 204 and renewal.status() == 401

@@ -1,8 +1,9 @@
 import json
 import server/scenarios { Reply }
+import ./races { race, race_either_way, saving_color_or_screen }
 import ./shop {
-  admin, expose, given_coated, given_design, given_fun_run, given_screen, hire, history_colors,
-  move, given_printed, set_colors, skip_drying, race, with_server,
+  admin, expose, given_coated, given_design, given_fun_run, given_printed, given_screen, hire,
+  history_colors, move, set_colors, skip_drying, with_server,
 }
 
 with scenarios
@@ -160,10 +161,11 @@ test "of an exposure and a change that leaves out its color, the later is refuse
     skip_drying()
     (ann, design, screen) = (hire("ann"), given_fun_run(), given_coated("A1"))
     _ = set_colors(design, ["Gold", "Teal"])
-    statuses = race(
+    statuses = race_either_way(
+      saving_color_or_screen,
       is_manager_first,
-      () => set_colors(design, ["Gold"]),
-      () => expose(ann, screen, design, "Teal"),
+      () => set_colors(design, ["Gold"]).status(),
+      () => expose(ann, screen, design, "Teal").status(),
     )
 
     expect (statuses, stored_colors(), ann.get("/screens/{screen}").json_at("color"))
@@ -179,19 +181,26 @@ test "an exposure with no color is refused if it arrives as the design is given 
   with_server(() => {
     skip_drying()
     (design, screen) = (given_design("Fun Run"), given_coated("A1"))
-    expect race(true, () => set_colors(design, ["Gold"]), () => expose(admin(), screen, design))
-      == (200, 400)
+    (colored, exposed) = race(
+      stall_at: saving_color_or_screen,
+      first: () => set_colors(design, ["Gold"]),
+      second: () => expose(admin(), screen, design),
+    )
+
+    expect colored.status() == 200 and exposed.status() == 400
   })
 }
 
 test "of two managers who replace the colors at once, the later one's list stands" {
   with_server(() => {
     design = given_fun_run()
-    expect race(
-      true,
-      () => set_colors(design, ["Gold", "Teal"]),
-      () => set_colors(design, ["Red", "GOLD"]),
-    ) == (200, 200)
+    (earlier, later) = race(
+      stall_at: saving_color_or_screen,
+      first: () => set_colors(design, ["Gold", "Teal"]),
+      second: () => set_colors(design, ["Red", "GOLD"]),
+    )
+
+    expect earlier.status() == 200 and later.status() == 200
     expect stored_colors() == `["Red","Gold"]`
   })
 }

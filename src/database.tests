@@ -1,12 +1,12 @@
 // These send plain SQL, as a faulty route or another program might.
 import error
 import sql
-import tasks
-import server/scenarios { move_clock, wait }
+import server/scenarios { move_clock }
 import server/test_db
+import ./races { race, saving_history }
 import ./shop {
   admin, expose, given_coated, given_design, given_fun_run, given_printed, given_screen, move,
-  order, reorder, set_drying, skip_drying, stall_writes, with_server, with_upgraded_server,
+  order, reorder, set_drying, skip_drying, with_server, with_upgraded_server,
 }
 
 with scenarios
@@ -373,25 +373,17 @@ test "the history has to name the color that was printed or washed out" {
   })
 }
 
-fn after<R, E>(delay: Duration, f: fn() -> R fails E) -> R fails E {
-  wait(delay)
-  f()
-}
+const commit_lock: Sql = "select pg_advisory_xact_lock(1)"
 
-// Sends the statements at read committed, as most programs do, and commits two seconds from now.
-fn send_slowly(statements: [Sql]) {
-  gate: Sql = "select pg_advisory_xact_lock(1)"
-  _ = tasks.all(
-    () => stall_writes(gate),
-    () => after(500ms, () => {
-      with db.Pool = db.new_pool(), db.Db = test_db.of_scene() {
-        db.read_committed(tx => {
-          for statement in statements { tx.execute(db.unchecked(statement)) }
-          tx.execute(db.unchecked(gate))
-        })
-      }
-    }),
-  )
+// Sends the statements at read committed, as most programs do. It takes `commit_lock` last, so a
+// race can stall it just before its commit.
+fn send_stallable(statements: [Sql]) {
+  with db.Pool = db.new_pool(), db.Db = test_db.of_scene() {
+    db.read_committed(tx => {
+      for statement in statements { tx.execute(db.unchecked(statement)) }
+      tx.execute(db.unchecked(commit_lock))
+    })
+  }
 }
 
 test "an order waits for another program's that's on its way in, and is a reorder" {
@@ -399,9 +391,10 @@ test "an order waits for another program's that's on its way in, and is a reorde
     skip_drying()
     design = given_design("Fun Run")
     screen = given_printed("A1", design)
-    (_, entered) = tasks.all(
-      () => send_slowly([new_order(design, false)]),
-      () => after(1s, () => order("Striders", design)),
+    (_, entered) = race(
+      stall_at: commit_lock,
+      first: () => send_stallable([new_order(design, false)]),
+      second: () => order("Striders", design),
     )
 
     expect entered.json_at("is_reorder") == "true"
@@ -414,9 +407,10 @@ test "a reclaim waits for another program's reorder that's on its way in, and is
     skip_drying()
     design = given_design("Fun Run")
     screen = given_printed("A1", design)
-    (_, reclaim) = tasks.all(
-      () => send_slowly([new_order(design, true)]),
-      () => after(1s, () => move(admin(), screen, "clean")),
+    (_, reclaim) = race(
+      stall_at: commit_lock,
+      first: () => send_stallable([new_order(design, true)]),
+      second: () => move(admin(), screen, "clean"),
     )
 
     expect reclaim.status() == 409 and reclaim.text_at("code") == "held"
@@ -429,11 +423,10 @@ test "another program's reorder waits for a reclaim that has passed its checks" 
     design = given_design("Fun Run")
     screen = given_printed("A1", design)
 
-    (_, reclaim, stage_once_entered) = tasks.all(
-      () => stall_writes("lock table stage_change in share mode"),
-      () => after(500ms, () => move(admin(), screen, "clean")),
-      () => {
-        wait(1s)
+    (reclaim, stage_once_entered) = race(
+      stall_at: saving_history,
+      first: () => move(admin(), screen, "clean"),
+      second: () => {
         send([new_order(design, true)])
         admin().get("/screens/{screen}").text_at("stage")
       },
@@ -450,15 +443,16 @@ test "one program's reorder stops another's reclaim that's on its way in" {
     design = given_design("Fun Run")
     screen = given_printed("A1", design)
 
-    (is_stopped, _) = tasks.all(
-      () => {
-        send_slowly(recorded_move("printed", "clean", design)) catch e {
+    (is_stopped, _) = race(
+      stall_at: commit_lock,
+      first: () => {
+        send_stallable(recorded_move("printed", "clean", design)) catch e {
           return e.cause is :rejected and "{e}".contains("reorder_holds_screen")
         }
 
         false
       },
-      () => after(1s, () => send([new_order(design, true)])),
+      second: () => send([new_order(design, true)]),
     )
 
     expect is_stopped

@@ -1,8 +1,8 @@
-import tasks
-import server/scenarios { wait }
+import server/scenarios
+import ./races { race, saving_history, saving_order }
 import ./shop {
   admin, given_design, given_printed, given_two_jobs, hire, move, order, reorder, skip_drying,
-  stall_writes, with_server,
+  with_server,
 }
 
 with scenarios
@@ -70,16 +70,10 @@ test "a reclaim waits for a reorder that's on its way in, and is refused" {
     (ann, design) = (hire("ann"), given_design("Fun Run"))
     screen = given_printed("A1", design)
 
-    (_, entered, reclaim) = tasks.all(
-      () => stall_writes("lock table customer_order in share mode"),
-      () => {
-        wait(500ms)
-        reorder("Harriers", design)
-      },
-      () => {
-        wait(1s)
-        move(ann, screen, "clean")
-      },
+    (entered, reclaim) = race(
+      stall_at: saving_order,
+      first: () => reorder("Harriers", design),
+      second: () => move(ann, screen, "clean"),
     )
 
     expect entered.status() == 201
@@ -93,14 +87,10 @@ test "a reorder waits for a reclaim that has passed its checks, so no screen goe
     (ann, design) = (hire("ann"), given_design("Fun Run"))
     screen = given_printed("A1", design)
 
-    (_, reclaim, stage_once_entered) = tasks.all(
-      () => stall_writes("lock table stage_change in share mode"),
-      () => {
-        wait(500ms)
-        move(ann, screen, "clean")
-      },
-      () => {
-        wait(1s)
+    (reclaim, stage_once_entered) = race(
+      stall_at: saving_history,
+      first: () => move(ann, screen, "clean"),
+      second: () => {
         expect reorder("Harriers", design).status() == 201
         admin().get("/screens/{screen}").text_at("stage")
       },

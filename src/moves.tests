@@ -1,9 +1,10 @@
 import tasks
 import time
-import server/scenarios { move_clock, wait }
+import server/scenarios { move_clock }
+import ./races { overlap, race, saving_history }
 import ./shop {
   admin, expose, given_design, given_printed, given_screen, given_two_jobs, hire, move, reorder,
-  set_drying, skip_drying, stall_writes, wash, with_server,
+  set_drying, skip_drying, wash, with_server,
 }
 
 with scenarios
@@ -104,14 +105,10 @@ test "a longer drying time waits for a move that has passed its checks" {
     set_drying("coated", 0s)
     _ = move(ann, screen, "coated")
 
-    (_, exposure, stage_once_set) = tasks.all(
-      () => stall_writes("lock table stage_change in share mode"),
-      () => {
-        wait(500ms)
-        expose(ann, screen, design)
-      },
-      () => {
-        wait(1s)
+    (exposure, stage_once_set) = race(
+      stall_at: saving_history,
+      first: () => expose(ann, screen, design),
+      second: () => {
         set_drying("coated", 1h)
         admin().get("/screens/{screen}").text_at("stage")
       },
@@ -128,16 +125,10 @@ test "a move is refused if the clock is set back in the middle of it, and can be
     screen = given_printed("A1", given_design("Fun Run"))
     before = ann.get("/screens/{screen}").body
 
-    (_, refused, _) = tasks.all(
-      () => stall_writes("lock table customer_order"),  // A reclaim reads this after the time.
-      () => {
-        wait(500ms)
-        move(ann, screen, "clean")
-      },
-      () => {
-        wait(1s)
-        move_clock(-1h)
-      },
+    (refused, _) = race(
+      stall_at: "lock table customer_order",  // A reclaim reads this after the time.
+      first: () => move(ann, screen, "clean"),
+      second: () => move_clock(-1h),
     )
 
     expect refused.status() == 409 and refused.text_at("error").ends_with("Try again.")
@@ -192,12 +183,9 @@ test "a move to clean that names a design only reclaims a screen that has it" {
 test "a move is refused if the screen gets another design while the request is on its way" {
   with_server(() => {
     ann = given_two_jobs()
-    (late, _) = tasks.all(
-      () => wash(ann.with_slow_body(5s), a1, fun_run),
-      () => {
-        wait(500ms)
-        reprint_with_chess(a1)
-      },
+    (late, _) = overlap(
+      first: () => wash(ann.with_slow_body(5s), a1, fun_run),
+      second: () => reprint_with_chess(a1),
     )
 
     expect late.status() == 409 and late.text_at("code") == "wrong_design"

@@ -3,11 +3,10 @@ import sim
 import sql
 import tasks
 import unicode
-import server/scenarios { Reply, TestClient, wait }
+import server/scenarios { Reply, TestClient }
 import server/test_db
-import ./shop {
-  admin, given_design, given_screen, hire, order, stall_writes, with_server, with_upgraded_server,
-}
+import ./races { while_stalled }
+import ./shop { admin, given_design, given_screen, hire, order, with_server, with_upgraded_server }
 
 with scenarios
 
@@ -173,12 +172,9 @@ test "of two managers who enter twins at once, one is refused" {
   kind = each(Kind.all)
   with_server(() => {
     (meg, max) = (hire("meg", "manager"), hire("max", "manager"))
-    (_, (first, second)) = tasks.all(
-      () => stall_writes("lock table design, screen in share mode"),
-      () => {
-        wait(500ms)
-        tasks.all(() => kind.add("Fun Run", meg), () => kind.add("Fun  Run", max))
-      },
+    (first, second) = while_stalled(
+      "lock table design, screen in share mode",
+      () => tasks.all(() => kind.add("Fun Run", meg), () => kind.add("Fun  Run", max)),
     )
 
     (added, refused) = if first.status() == 201 { (first, second) } else { (second, first) }

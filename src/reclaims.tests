@@ -1,10 +1,9 @@
-import sql
-import tasks
-import server/scenarios { Reply, TestClient, anonymous, move_clock, wait }
+import server/scenarios { Reply, TestClient, anonymous, move_clock }
+import ./races { race, race_either_way, saving_color_or_screen, saving_history, saving_order }
 import ./shop {
   admin, column, expose, given_coated, given_design, given_fun_run, given_printed, given_screen,
-  given_two_jobs, hire, move, order, race_replies, reclaim, reorder, set_color, set_drying,
-  set_spoiled, skip_drying, stall_writes, with_server,
+  given_two_jobs, hire, move, order, reclaim, reorder, set_color, set_drying, set_spoiled,
+  skip_drying, with_server,
 }
 
 with scenarios
@@ -206,8 +205,12 @@ test "a screen that's moved to clean as its design is reclaimed is washed by jus
   is_ann_first = each(true, false)
   with_job(ann => {
     bo = hire("Bo")
-    (reply, moved) =
-      race_replies(is_ann_first, () => reclaim(ann, fun_run), () => move(bo, a2, "clean"))
+    (reply, moved) = race_either_way(
+      saving_color_or_screen,
+      is_ann_first,
+      () => reclaim(ann, fun_run),
+      () => move(bo, a2, "clean"),
+    )
     if is_ann_first {
       expect labels(reply) == "A1 A2 A3"
       expect moved.status() == 409 and moved.text_at("code") == "wrong_stage"
@@ -222,7 +225,11 @@ test "a screen that's moved to clean as its design is reclaimed is washed by jus
 test "of two workers who reclaim a design at once, the later finds nothing" {
   with_job(ann => {
     bo = hire("Bo")
-    (first, later) = race_replies(true, () => reclaim(ann, fun_run), () => reclaim(bo, fun_run))
+    (first, later) = race(
+      stall_at: saving_color_or_screen,
+      first: () => reclaim(ann, fun_run),
+      second: () => reclaim(bo, fun_run),
+    )
     expect labels(first) == "A1 A2 A3" and later.body == `{"reclaimed":[]}`
     expect [a1, a2, a3].all(screen => history_size(screen) == 4)
   })
@@ -231,37 +238,24 @@ test "of two workers who reclaim a design at once, the later finds nothing" {
 test "a correction and a design's reclaim take turns, so the history has the color that went" {
   is_correction_first = each(true, false)
   with_job(ann => {
-    (corrected, reply) =
-      race_replies(is_correction_first, () => set_color(a2, "Navy"), () => reclaim(ann, fun_run))
+    (corrected, reply) = race_either_way(
+      saving_color_or_screen,
+      is_correction_first,
+      () => set_color(a2, "Navy"),
+      () => reclaim(ann, fun_run),
+    )
     expect labels(reply) == "A1 A2 A3"
     expect (corrected.status(), ann.get("/screens/{a2}/history").text_at("items.3.color"))
       == if is_correction_first { (200, "Navy") } else { (409, "Red") }
   })
 }
 
-// `first` is stalled by the lock, and `later` arrives meanwhile.
-fn overlap(lock: Sql, first: fn() -> Reply, later: fn() -> Reply) -> (Reply, Reply) {
-  (_, first_reply, later_reply) = tasks.all(
-    () => stall_writes(lock),
-    () => {
-      wait(500ms)
-      first()
-    },
-    () => {
-      wait(1s)
-      later()
-    },
-  )
-
-  (first_reply, later_reply)
-}
-
 test "a design's reclaim waits for a reorder that's on its way in, and washes nothing" {
   with_job(ann => {
-    (entered, reply) = overlap(
-      "lock table customer_order in share mode",
-      () => reorder("Harriers", fun_run),
-      () => reclaim(ann, fun_run),
+    (entered, reply) = race(
+      stall_at: saving_order,
+      first: () => reorder("Harriers", fun_run),
+      second: () => reclaim(ann, fun_run),
     )
 
     expect entered.status() == 201
@@ -272,10 +266,10 @@ test "a design's reclaim waits for a reorder that's on its way in, and washes no
 test "a reorder or a longer drying time waits for a design's reclaim that has passed its checks" {
   is_reorder = each(true, false)
   with_job(ann => {
-    (reply, queue_once_saved) = overlap(
-      "lock table stage_change in share mode",
-      () => reclaim(ann, fun_run),
-      () => {
+    (reply, queue_once_saved) = race(
+      stall_at: saving_history,
+      first: () => reclaim(ann, fun_run),
+      second: () => {
         if is_reorder {
           expect reorder("Harriers", fun_run).status() == 201
         } else {
@@ -293,10 +287,10 @@ test "a reorder or a longer drying time waits for a design's reclaim that has pa
 test "a screen that changes design while the reclaim waits for another is left alone" {
   with_job(ann => {
     (chess, late) = (given_design("Chess Club"), given_screen("A4"))
-    (reply, before) = overlap(
-      "select from screen where id = 1 for update",
-      () => reclaim(ann, fun_run),
-      () => {
+    (reply, before) = race(
+      stall_at: "select from screen where id = 1 for update",
+      first: () => reclaim(ann, fun_run),
+      second: () => {
         _ = (move(admin(), a2, "clean"), move(admin(), a2, "coated"), expose(admin(), a2, chess))
         expect move(admin(), a2, "printed").int_at("design_id") == chess
         print_as(late, "Red")

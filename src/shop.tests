@@ -2,9 +2,8 @@
 // network and clock.
 import json
 import sql
-import tasks
 import server/db { Schema }
-import server/scenarios { Reply, TestClient, as_user, wait }
+import server/scenarios { Reply, TestClient, as_user }
 import server/test_db
 import ./database
 import ./main
@@ -135,37 +134,4 @@ pub fn column(reply: Reply, list: Str, field: Str) -> List<Text> {
 
 pub fn history_colors(screen: Int) -> List<Text> {
   column(admin().get("/screens/{screen}/history"), "items", "color")
-}
-
-// For two seconds, a request that writes to the locked table stalls there, after its checks.
-pub fn stall_writes(lock: Sql) {
-  with db.Pool = db.new_pool(), db.Db = test_db.of_scene() {
-    db.transaction_no_retry(tx => {
-      _ = tx.execute_and_count(db.unchecked(lock))
-      wait(2s)
-    })
-  }
-}
-
-// Returns the replies to two requests that write colors or screens. `is_first` says whether `one`
-// is sent first. The earlier is stalled after its checks, and the later arrives meanwhile.
-pub fn race_replies(is_first: Bool, one: fn() -> Reply, other: fn() -> Reply) -> (Reply, Reply) {
-  (_, one_reply, other_reply) = tasks.all(
-    () => stall_writes("lock table design_color, screen in share mode"),
-    () => {
-      wait(if is_first { 500ms } else { 1s })
-      one()
-    },
-    () => {
-      wait(750ms)
-      other()
-    },
-  )
-
-  (one_reply, other_reply)
-}
-
-pub fn race(is_first: Bool, one: fn() -> Reply, other: fn() -> Reply) -> (Int, Int) {
-  (one_reply, other_reply) = race_replies(is_first, one, other)
-  (one_reply.status(), other_reply.status())
 }

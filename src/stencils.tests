@@ -1,7 +1,8 @@
 import server/scenarios
+import ./races { race_either_way, saving_color_or_screen }
 import ./shop {
   admin, expose, given_coated, given_design, given_fun_run, given_printed, given_screen, hire,
-  history_colors, move, race, reorder, set_color, set_colors, set_drying, set_spoiled, skip_drying,
+  history_colors, move, reorder, set_color, set_colors, set_drying, set_spoiled, skip_drying,
   with_server,
 }
 
@@ -76,8 +77,13 @@ test "of a correction and a change that leaves out its color, the later is refus
     skip_drying()
     design = given_fun_run()
     screen = given_printed("A1", design, "Red")
-    statuses =
-      race(is_correction_first, () => set_color(screen, "Navy"), () => set_colors(design, ["Red"]))
+    statuses = race_either_way(
+      saving_color_or_screen,
+      is_correction_first,
+      () => set_color(screen, "Navy").status(),
+      () => set_colors(design, ["Red"]).status(),
+    )
+
     expect (statuses, admin().get("/screens/{screen}").text_at("color"))
       == if is_correction_first { ((200, 409), "Navy") } else { ((400, 200), "Red") }
   })
@@ -88,10 +94,11 @@ test "a correction and a reclaim take turns" {
   with_server(() => {
     skip_drying()
     screen = given_printed("A1", given_fun_run(), "Red")
-    statuses = race(
+    statuses = race_either_way(
+      saving_color_or_screen,
       is_correction_first,
-      () => set_color(screen, "Navy"),
-      () => move(admin(), screen, "clean"),
+      () => set_color(screen, "Navy").status(),
+      () => move(admin(), screen, "clean").status(),
     )
 
     expect (statuses, history_colors(screen)[3])
@@ -165,8 +172,13 @@ test "a mark that's made as a screen moves lasts through printing, and not throu
     _ = expose(ann, screen, given_design("Fun Run"))
     if to == "clean" { _ = move(ann, screen, "printed") }
 
-    statuses =
-      race(is_mark_first, () => set_spoiled(screen, true, ann), () => move(admin(), screen, to))
+    statuses = race_either_way(
+      saving_color_or_screen,
+      is_mark_first,
+      () => set_spoiled(screen, true, ann).status(),
+      () => move(admin(), screen, to).status(),
+    )
+
     expect statuses == (if to == "clean" and not is_mark_first { 409 } else { 200 }, 200)
     expect ann.get("/screens/{screen}").json_at("spoiled") == "{to == "printed"}"
   })
