@@ -52,27 +52,33 @@ def printed_screen(label, design):
     return screen
 
 
-def race(number):
+def at_once(*actions):
+    """Starts the actions together, each on its own thread, and returns their results in order."""
+    start = threading.Barrier(len(actions))
+
+    def run(action):
+        start.wait()
+        return action()
+
+    with ThreadPoolExecutor(len(actions)) as pool:
+        return list(pool.map(run, actions))
+
+
+def race_reorder(number):
     """Two workers reclaim a screen as a manager enters a reorder for it."""
     design = ok("POST", "/designs", {"name": f"race {number}"})["id"]
     screen = printed_screen(f"race {number}", design)
-    start = threading.Barrier(3)
 
     def reclaim(copy):
-        start.wait()
         return call(copy, "POST", f"/screens/{screen}/moves", {"to": "clean"})
 
     def reorder():
-        start.wait()
         time.sleep(number % 5 / 1000)  # so that each side wins some
         ok("POST", "/orders", {"customer": "Harriers", "design_id": design, "is_reorder": True}, copy=1)
         return ok("GET", f"/screens/{screen}", copy=1)["stage"]
 
-    with ThreadPoolExecutor(3) as pool:
-        reclaims = [pool.submit(reclaim, copy) for copy in (0, 1)]
-        stage_once_entered = pool.submit(reorder).result()
-
-    answers = sorted(future.result()[1].get("code", "moved") for future in reclaims)
+    *replies, stage_once_entered = at_once(lambda: reclaim(0), lambda: reclaim(1), reorder)
+    answers = sorted(reply.get("code", "moved") for _, reply in replies)
     is_held = stage_once_entered == "printed"
     assert answers == (["held", "held"] if is_held else ["moved", "wrong_stage"]), answers
     assert ok("GET", f"/screens/{screen}")["stage"] == stage_once_entered
@@ -84,29 +90,22 @@ def race_job(number):
     """Each copy reclaims a design, as one screen is moved to clean and a reorder is entered."""
     design = ok("POST", "/designs", {"name": f"job {number}"})["id"]
     screens = [printed_screen(f"job {number} {n}", design) for n in range(3)]
-    start = threading.Barrier(4)
 
     def reclaim(copy):
-        start.wait()
         reply = ok("POST", f"/designs/{design}/reclaim", copy=copy)
         return [screen["id"] for screen in reply["reclaimed"]]
 
     def move():
-        start.wait()
         status, _ = call(0, "POST", f"/screens/{screens[1]}/moves", {"to": "clean"})
         return {200: [screens[1]], 409: []}[status]
 
     def reorder():
-        start.wait()
         time.sleep(number % 5 / 500)  # so that each side wins some
         ok("POST", "/orders", {"customer": "Harriers", "design_id": design, "is_reorder": True}, copy=1)
         return [screen for screen in screens if ok("GET", f"/screens/{screen}")["stage"] == "clean"]
 
-    with ThreadPoolExecutor(4) as pool:
-        washers = [pool.submit(reclaim, 0), pool.submit(reclaim, 1), pool.submit(move)]
-        clean_once_entered = pool.submit(reorder).result()
-
-    washed = sorted(screen for washer in washers for screen in washer.result())
+    *washes, clean_once_entered = at_once(lambda: reclaim(0), lambda: reclaim(1), move, reorder)
+    washed = sorted(screen for wash in washes for screen in wash)
     assert washed == clean_once_entered and washed in ([], [screens[1]], screens), washed
     for screen in screens:
         assert len(ok("GET", f"/screens/{screen}/history")["items"]) == (4 if screen in washed else 3)
@@ -123,13 +122,13 @@ def race_late_move(number):
         time.sleep(number % 10 / 200)  # so that it arrives at each stage
         return call(1, "POST", f"{path}/moves", wash)[1].get("code", "moved")
 
-    with ThreadPoolExecutor(1) as pool:
-        answer = pool.submit(late)
-        own = call(0, "POST", f"{path}/moves", wash)[1].get("code", "moved")
+    def reprint():
+        answer = call(0, "POST", f"{path}/moves", wash)[1].get("code", "moved")
         for move in ({"to": "coated"}, {"to": "exposed", "design_id": following}, {"to": "printed"}):
             ok("POST", f"{path}/moves", move)
+        return answer
 
-    answers = own, answer.result()
+    answers = tuple(at_once(reprint, late))
     assert answers in (("wrong_stage", "moved"), ("moved", "wrong_stage"), ("moved", "wrong_design")), answers
     assert ok("GET", path)["design_id"] == following
     assert len(ok("GET", f"{path}/history")["items"]) == 7
@@ -139,16 +138,13 @@ def race_late_move(number):
 def race_twins(number):
     """Each copy is sent its own spelling of a name. Both are as long as a name can be."""
     spellings = [f"{number:03} " + "👕" * 195 + "\u200b", f"{number:03}\u00a0 " + "👕" * 195]
-    start = threading.Barrier(2)
 
     def add(copy, path, field):
-        start.wait()
         status, reply = call(copy, "POST", path, {field: spellings[copy]})
         return status, reply.get("code")
 
     for path, field in (("/designs", "name"), ("/screens", "label")):
-        with ThreadPoolExecutor(2) as pool:
-            answers = sorted(pool.map(lambda copy: add(copy, path, field), (0, 1)))
+        answers = sorted(at_once(lambda: add(0, path, field), lambda: add(1, path, field)))
         assert answers == [(201, None), (409, f"{field}_taken")], answers
 
 
@@ -161,20 +157,13 @@ def race_colors(number):
     if number % 2:
         ok("POST", f"{path}/moves", {"to": "exposed", "design_id": design, "color": "Gold"})
         request = ("PUT", f"{path}/color", {"color": "Teal"})
-    start = threading.Barrier(2)
 
-    def send(copy, delay, request):
-        start.wait()
-        time.sleep(delay)  # so that each side wins some
-        return call(copy, *request)[0]
+    def leave_out():
+        time.sleep(number % 5 / 1000)  # so that each side wins some
+        return call(0, "PUT", f"/designs/{design}/colors", {"colors": ["Gold"]})[0]
 
-    with ThreadPoolExecutor(2) as pool:
-        change = ("PUT", f"/designs/{design}/colors", {"colors": ["Gold"]})
-        manager = pool.submit(send, 0, number % 5 / 1000, change)
-        worker = pool.submit(send, 1, 0, request)
-
+    answers = tuple(at_once(leave_out, lambda: call(1, *request)[0]))
     is_teal = ok("GET", path)["color"] == "Teal"
-    answers = manager.result(), worker.result()
     assert answers == ((409, 200) if is_teal else (200, 400)), answers
     return is_teal
 
@@ -215,7 +204,7 @@ def fill_and_read_press_queue():
     assert [design["colors"] for design in read_all("/designs?")] == [colors[::-1]] * DESIGNS
 
 
-def fill_and_read_queue(already_held):
+def fill_and_read_reclaim_queue(already_held):
     """Every screen is held by every reorder, and each customer's name is as long as it can be."""
     design = ok("POST", "/designs", {"name": "👕" * 200})["id"]
     reorder = {"customer": "👕" * 200, "design_id": design, "is_reorder": True}
@@ -262,14 +251,21 @@ def main():
         for stage in ("clean", "coated", "exposed", "printed"):
             ok("PUT", f"/drying-times/{stage}", {"seconds": 0})
 
+        # The steps share one database, so their order matters. This one has to be first, since it
+        # expects to find no designs or orders but its own.
         fill_and_read_press_queue()
+
+        # The reclaim queue is expected to have only held screens, and is told how many the races
+        # have left. So no step before it may leave any other screen printed.
         teal = sum(race_colors(number) for number in range(RACES))
         print(f"The screen got its color first in {teal} of {RACES} races.")
-        held = sum(race(number) for number in range(RACES))
+        held = sum(race_reorder(number) for number in range(RACES))
         print(f"The reorder came first in {held} of {RACES} races.")
         for number in range(RACES):
             race_twins(number)
-        fill_and_read_queue(held)
+        fill_and_read_reclaim_queue(held)
+
+        # These look only at their own screens, and may leave some printed.
         washed = sum(race_job(number) for number in range(JOB_RACES))
         print(f"The whole job was washed first in {washed} of {JOB_RACES} races.")
         late = sum(race_late_move(number) for number in range(JOB_RACES))
