@@ -5,7 +5,8 @@ import server/scenarios {
 }
 import server/test_db
 import ./shop {
-  admin, column, given_design, given_screen, given_two_jobs, hire, reorder, with_server,
+  a1, a2, a3, admin, column, given_design, given_screen, given_two_jobs, hire, history_size,
+  reorder, with_server,
 }
 
 with scenarios
@@ -20,7 +21,7 @@ test "a worker's move gets 413 if it's a byte too large, and is made if it isn't
     refused = ann.post("/screens/{screen}/moves", too_large(body))
     expect refused.status() == 413 and refused.text_at("error") == "the request is too large"
     expect ann.get("/screens/{screen}").text_at("stage") == "clean"
-    expect ann.get("/screens/{screen}/history").int_at("items.size") == 0
+    expect history_size(screen) == 0
     expect ann.post("/screens/{screen}/moves", body.pad_end(largest_body)).status() == 200
   })
 }
@@ -185,13 +186,13 @@ test "a design's reclaim that names a color is refused, and washes nothing" {
       expect ann.post("/designs/1/reclaim", body).status() == 400
     }
 
-    for screen in [1, 2] {
+    for screen in [a1, a2, a3] {
       expect ann.get("/screens/{screen}").text_at("stage") == "printed"
-      expect ann.get("/screens/{screen}/history").int_at("items.size") == 3
+      expect history_size(screen) == 3
     }
 
-    expect column(ann.post("/designs/1/reclaim", `{}`), "reclaimed", "id") == ["1", "2"]
-    expect column(ann.call_with_bytes("POST", "/designs/2/reclaim", ""), "reclaimed", "id") == ["3"]
+    expect column(ann.post("/designs/1/reclaim", `{}`), "reclaimed", "id") == ["1", "2", "3"]
+    expect column(ann.call_with_bytes("POST", "/designs/2/reclaim", ""), "reclaimed", "id") == ["4"]
   })
 }
 
@@ -206,7 +207,7 @@ test "an order isn't entered or closed if part of the request would be ignored" 
     expect unknown_name(meg.post("/orders/1/fulfill", `{"partial": true}`)) == "partial"
     expect unknown_name(meg.post("/orders/1/cancel?dry_run", "")) == "dry_run"
     expect ann.get("/orders/1").text_at("status") == "pending"
-    for screen in [1, 2] {
+    for screen in [a1, a2, a3] {
       expect shop.move(ann, screen, "clean").text_at("code") == "held"
     }
   })
@@ -233,7 +234,8 @@ test "a read refuses a filter that it doesn't have, and takes those that it does
 
     first = ann.get("/screens?stage=printed&limit=2")
     second = ann.get("/screens?stage=printed&limit=2&after={first.text_at("next")}")
-    expect column(first, "items", "id") == ["1", "2"] and column(second, "items", "id") == ["3"]
+    expect column(first, "items", "id") == ["1", "2"]
+      and column(second, "items", "id") == ["3", "4"]
     for path in [
       "/press-queue?status=ready&design_id=1&limit=5",
       "/reclaim-queue?",
@@ -257,7 +259,7 @@ test "a read ignores its body" {
   with_server(() => {
     ann = given_two_jobs()
     reply = ann.call("GET", "/screens", `{"stage": "clean"}`)
-    expect reply.int_at("items.size") == 3 and reply.body == ann.get("/screens").body
+    expect reply.int_at("items.size") == 4 and reply.body == ann.get("/screens").body
   })
 }
 
@@ -365,7 +367,7 @@ test "a write that takes no body accepts an empty one or an empty object, and a 
     _ = (given_two_jobs(), reorder("Harriers", 1), reorder("Ace", 1))
     expect admin().post("/orders/1/fulfill?", body).status() == 200
     expect admin().post("/orders/2/cancel?", body).status() == 200
-    expect admin().post("/designs/1/reclaim?", body).int_at("reclaimed.size") == 2
+    expect admin().post("/designs/1/reclaim?", body).int_at("reclaimed.size") == 3
     expect admin().post("/accounts/2/token?", body).status() == 201
     expect admin().call("DELETE", "/accounts/2/token?", body).status() == 204
 
@@ -406,7 +408,7 @@ test "an unknown name is refused whatever its idempotency key, and doesn't use t
     for _ in 0..2 {
       expect unknown_name(ann.post("/designs/1/reclaim?color=Red", "")) == "color"
       expect unknown_name(ann.post("/designs/1/reclaim", `{"color":"Red"}`)) == "color"
-      expect ann.post("/designs/1/reclaim", "").int_at("reclaimed.size") == 2
+      expect ann.post("/designs/1/reclaim", "").int_at("reclaimed.size") == 3
     }
   })
 }

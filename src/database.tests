@@ -5,8 +5,9 @@ import server/scenarios { move_clock }
 import server/test_db
 import ./races { race, saving_history }
 import ./shop {
-  admin, expose, given_coated, given_design, given_fun_run, given_printed, given_screen, move,
-  order, reorder, set_drying, skip_drying, with_server, with_upgraded_server,
+  admin, expose, given_coated, given_design, given_fun_run, given_printed, given_screen,
+  history_size, move, old_fun_run, order, reorder, set_drying, skip_drying, with_server,
+  with_upgraded_server,
 }
 
 with scenarios
@@ -275,7 +276,7 @@ test "the orders and the history can't be truncated" {
     expect send(["truncate customer_order"]) fails error.Error { cause: :other, .. }
     expect send(["truncate stage_change"]) fails error.Error { cause: :other, .. }
     expect admin().get("/orders").int_at("items.size") == 1
-    expect admin().get("/screens/1/history").int_at("items.size") == 1
+    expect history_size(1) == 1
   })
 }
 
@@ -456,7 +457,7 @@ test "one program's reorder stops another's reclaim that's on its way in" {
     )
 
     expect is_stopped
-    expect admin().get("/screens/{screen}/history").int_at("items.size") == 3
+    expect history_size(screen) == 3
     expect move(admin(), screen, "clean").text_at("code") == "held"
   })
 }
@@ -518,7 +519,7 @@ test "in each stage, the only move that commits is the next, once dry and record
 // The first release's rules let these rows in.
 test "screens with a false or a missing history don't stop an upgrade, and can still be moved" {
   damage: List<Sql> = [
-    "insert into design (name, name_key) values ('Fun Run', 'fun run')",
+    old_fun_run,
     "insert into screen (label, label_key) values ('A1', 'a1')",
     """
       insert into stage_change (screen_id, from_stage, to_stage, moved_by, moved_at)
@@ -538,11 +539,7 @@ test "screens with a false or a missing history don't stop an upgrade, and can s
 }
 
 test "a design that already has two first orders doesn't stop an upgrade, and can be reordered" {
-  damage: List<Sql> = [
-    "insert into design (name, name_key) values ('Fun Run', 'fun run')",
-    new_order(1, false),
-    new_order(1, false),
-  ]
+  damage: List<Sql> = [old_fun_run, new_order(1, false), new_order(1, false)]
 
   with_upgraded_server(damage, () => {
     expect order("Striders", 1).json_at("is_reorder") == "true"

@@ -1,7 +1,7 @@
 import server/scenarios
 import ./shop {
-  admin, expose, given_design, given_screen, given_two_jobs, hire, move, set_drying, skip_drying,
-  with_server,
+  admin, b1, expose, given_design, given_screen, given_two_jobs, hire, history_size, move,
+  set_drying, skip_drying, with_server,
 }
 
 with scenarios
@@ -52,10 +52,10 @@ test "whatever fails, a move that's retried is made and recorded once" {
     (ann, screen) = (hire("ann").with_header("idempotency-key", "k"), given_screen("A1"))
     _ = simulate(() => move(ann, screen, "coated"))
     is_moved = ann.get("/screens/{screen}").text_at("stage") == "coated"
-    expect ann.get("/screens/{screen}/history").int_at("items.size") == if is_moved { 1 } else { 0 }
+    expect history_size(screen) == if is_moved { 1 } else { 0 }
 
     expect move(ann, screen, "coated").status() == 200
-    expect ann.get("/screens/{screen}/history").int_at("items.size") == 1
+    expect history_size(screen) == 1
   })
 }
 
@@ -63,23 +63,23 @@ test "a refused move doesn't use up its idempotency key, and is then made and re
   with_server(() => {
     ann = given_two_jobs().with_header("idempotency-key", "a")
     set_drying("printed", 1h)
-    expect move(ann, 3, "clean").text_at("code") == "still_drying"
+    expect move(ann, b1, "clean").text_at("code") == "still_drying"
 
     set_drying("printed", 0s)
-    (made, retry) = (move(ann, 3, "clean"), move(ann, 3, "clean"))
+    (made, retry) = (move(ann, b1, "clean"), move(ann, b1, "clean"))
     expect made.status() == 200 and retry.status() == 200 and retry.body == made.body
-    expect ann.get("/screens/3/history").int_at("items.size") == 4
+    expect history_size(b1) == 4
   })
 }
 
 test "a move stays its worker's once they've left, even if another has the same name" {
   with_server(() => {
-    expect move(given_two_jobs(), 3, "clean").status() == 200
+    expect move(given_two_jobs(), b1, "clean").status() == 200
     expect admin().delete("/accounts/2/token").status() == 204
     namesake = admin().post("/accounts", `{"name":"Ann","role":"worker"}`)
     expect namesake.status() == 201 and namesake.int_at("id") == 3
 
-    history = admin().get("/screens/3/history")
+    history = admin().get("/screens/{b1}/history")
     expect history.int_at("items.3.moved_by") == 2
     expect history.text_at("items.3.moved_by_name") == "Ann"
   })

@@ -1,8 +1,8 @@
 import server/scenarios
 import ./races { race, saving_history, saving_order }
 import ./shop {
-  admin, given_design, given_printed, given_two_jobs, hire, move, order, reorder, skip_drying,
-  with_server,
+  admin, b1, chess_club, given_design, given_printed, given_two_jobs, hire, move, order, reorder,
+  skip_drying, with_server,
 }
 
 with scenarios
@@ -45,11 +45,11 @@ test "neither a first order nor another design's reorder holds a screen" {
 test "an order that follows a canceled first one is a reorder, and holds the screen" {
   with_server(() => {
     ann = given_two_jobs()
-    _ = order("Knights", 2)
+    _ = order("Knights", chess_club)
     expect admin().post("/orders/1/cancel", "").status() == 200
-    expect order("Knights", 2).json_at("is_reorder") == "true"
+    expect order("Knights", chess_club).json_at("is_reorder") == "true"
 
-    refused = move(ann, 3, "clean")
+    refused = move(ann, b1, "clean")
     expect refused.status() == 409 and refused.text_at("code") == "held"
     expect refused.json_at("held_by") == `[{"order_id":2,"customer":"Knights"}]`
   })

@@ -1,10 +1,11 @@
 // Runs generated actions on both the server and a plain model of the shop, and compares them after
-// each. The model is written from SPEC.md and NOTES.md, and calls none of the server's code.
+// each. The model is written from SPEC.md, README.md and NOTES.md, and calls none of the server's
+// code.
 import json { Json }
 import server/scenarios { Reply, kill, move_clock, start }
 import ./shop {
   admin, column, given_design, given_screen, order, reorder, set_color, set_colors, set_drying,
-  set_spoiled, skip_drying, with_server,
+  set_spoiled, skip_drying, time_at, with_server,
 }
 
 with scenarios
@@ -305,7 +306,7 @@ fn Model.follow_move(
 // The model takes a move's exact time from the reply, and works out every other time from that.
 fn time_of_move(reply: Reply, path: Str) -> Moment {
   expect reply.is_time_near(path, 0s)
-  json.decode<Moment>(reply.json_at(path))
+  time_at(reply, path)
 }
 
 fn Model.make_move(edit self, id: Int, to: Int, design: Int, color: Int?, moved_at: Moment) {

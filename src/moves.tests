@@ -1,17 +1,13 @@
 import tasks
-import time
 import server/scenarios { move_clock }
 import ./races { overlap, race, saving_history }
 import ./shop {
-  admin, expose, given_design, given_printed, given_screen, given_two_jobs, hire, move, reorder,
-  set_drying, skip_drying, wash, with_server,
+  a1, a2, admin, b1, chess_club, expose, fun_run, given_design, given_printed, given_screen,
+  given_two_jobs, hire, history_size, move, print_as, reorder, set_drying, skip_drying, time_at,
+  wash, with_server,
 }
 
 with scenarios
-
-fn moment_at(reply: scenarios.Reply, path: Str) -> Moment {
-  time.parse(reply.text_at(path)) else panic("it isn't a time")
-}
 
 test "a screen goes round its stages, and has a design from exposure until it's reclaimed" {
   with_server(() => {
@@ -49,13 +45,13 @@ test "a move that's too early is refused, with the time that the screen will be 
   with_server(() => {
     (ann, screen, design) = (hire("ann"), given_screen("A1"), given_design("Fun Run"))
     coated = move(ann, screen, "coated")
-    ready_at = moment_at(coated, "moved_at") + 1h
-    expect moment_at(coated, "ready_at") == ready_at
+    ready_at = time_at(coated, "moved_at") + 1h
+    expect time_at(coated, "ready_at") == ready_at
 
     move_clock(1h - 1s)
     early = expose(ann, screen, design)
     expect early.status() == 409 and early.text_at("code") == "still_drying"
-    expect moment_at(early, "ready_at") == ready_at
+    expect time_at(early, "ready_at") == ready_at
     expect ann.get("/screens/{screen}").body == coated.body
 
     move_clock(1s)
@@ -66,10 +62,10 @@ test "a move that's too early is refused, with the time that the screen will be 
 test "a new drying time applies to a screen that's already drying" {
   with_server(() => {
     (ann, screen, design) = (hire("ann"), given_screen("A1"), given_design("Fun Run"))
-    coated_at = moment_at(move(ann, screen, "coated"), "moved_at")
+    coated_at = time_at(move(ann, screen, "coated"), "moved_at")
     set_drying("coated", 3h)
     move_clock(2h)
-    expect moment_at(expose(ann, screen, design), "ready_at") == coated_at + 3h
+    expect time_at(expose(ann, screen, design), "ready_at") == coated_at + 3h
 
     set_drying("coated", 90m)
     expect expose(ann, screen, design).status() == 200
@@ -95,7 +91,7 @@ test "when two workers make the same move at once, only one does" {
     statuses =
       simulate(only: [], () => tasks.map_index(2, i => move(workers[i], screen, "coated").status()))
     expect statuses.sorted() == [200, 409]
-    expect admin().get("/screens/{screen}/history").int_at("items.size") == 1
+    expect history_size(screen) == 1
   })
 }
 
@@ -136,41 +132,27 @@ test "a move is refused if the clock is set back in the middle of it, and can be
     move_clock(1h)
     expect ann.get("/screens/{screen}").body == before
     expect move(ann, screen, "clean").status() == 200
-    expect ann.get("/screens/{screen}/history").int_at("items.size") == 4
+    expect history_size(screen) == 4
   })
 }
 
 // ## Naming the design that's to be washed out
 
-const fun_run = 1
-const chess = 2
-const a1 = 1
-const a2 = 2
-const b1 = 3
-
-fn reprint_with_chess(screen: Int) {
-  _ = (
-    move(admin(), screen, "clean"),
-    move(admin(), screen, "coated"),
-    expose(admin(), screen, chess),
-  )
-  expect move(admin(), screen, "printed").int_at("design_id") == chess
-}
-
 test "a move to clean that names a design only reclaims a screen that has it" {
   with_server(() => {
     ann = given_two_jobs()
-    reprint_with_chess(a1)
+    _ = move(admin(), a1, "clean")
+    print_as(a1, chess_club)
     before = ann.get("/screens/{a1}").body
 
     late = wash(ann, a1, fun_run)
     expect late.status() == 409 and late.text_at("code") == "wrong_design"
     expect late.text_at("stage") == "printed" and late.text_at("next_stage") == "clean"
     expect ann.get("/screens/{a1}").body == before
-    expect ann.get("/screens/{a1}/history").int_at("items.size") == 7
+    expect history_size(a1) == 7
 
-    expect wash(ann, a1, chess).status() == 200
-    expect ann.get("/screens/{a1}/history").int_at("items.7.design_id") == chess
+    expect wash(ann, a1, chess_club).status() == 200
+    expect ann.get("/screens/{a1}/history").int_at("items.7.design_id") == chess_club
 
     expect wash(ann, a2, fun_run).status() == 200
     history = ann.get("/screens/{a2}/history")
@@ -183,10 +165,10 @@ test "a move to clean that names a design only reclaims a screen that has it" {
 test "a move is refused if the screen gets another design while the request is on its way" {
   with_server(() => {
     ann = given_two_jobs()
-    (late, _) = overlap(
-      first: () => wash(ann.with_slow_body(5s), a1, fun_run),
-      second: () => reprint_with_chess(a1),
-    )
+    (late, _) = overlap(first: () => wash(ann.with_slow_body(5s), a1, fun_run), second: () => {
+      _ = move(admin(), a1, "clean")
+      print_as(a1, chess_club)
+    })
 
     expect late.status() == 409 and late.text_at("code") == "wrong_design"
     expect ann.get("/screens/{a1}").text_at("stage") == "printed"
@@ -194,10 +176,10 @@ test "a move is refused if the screen gets another design while the request is o
 }
 
 test "a hold, a drying time and the wrong stage come before the wrong design" {
-  design = each(fun_run, chess)
+  design = each(fun_run, chess_club)
   with_server(() => {
     ann = given_two_jobs()
-    _ = reorder("Knights", chess)
+    _ = reorder("Knights", chess_club)
     held = wash(ann, b1, design)
     expect held.status() == 409 and held.text_at("code") == "held"
     expect held.text_at("held_by.0.customer") == "Knights"
@@ -229,7 +211,7 @@ test "a move to clean takes only a design that exists, and one to coated or prin
 
     new = given_screen("C1")
     expect ann.post("/screens/{new}/moves", `{"to": "coated", "design_id": 1}`).status() == 400
-    _ = (move(ann, new, "coated"), expose(ann, new, chess))
+    _ = (move(ann, new, "coated"), expose(ann, new, chess_club))
     expect ann.post("/screens/{new}/moves", `{"to": "printed", "design_id": 2}`).status() == 400
   })
 }
@@ -237,8 +219,8 @@ test "a move to clean takes only a design that exists, and one to coated or prin
 test "only the design is compared, so a screen that's printed again in another color is reclaimed" {
   with_server(() => {
     ann = given_two_jobs()
-    _ = (move(ann, a1, "clean"), move(ann, a1, "coated"), expose(ann, a1, fun_run, "Red"))
-    expect move(ann, a1, "printed").status() == 200
+    _ = move(ann, a1, "clean")
+    print_as(a1, fun_run, "Red")
 
     expect wash(ann, a1, fun_run).status() == 200
     history = ann.get("/screens/{a1}/history")

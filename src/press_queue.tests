@@ -1,11 +1,10 @@
-import json
 import sql
 import server/scenarios { Reply, move_clock }
 import server/test_db
 import ./shop {
-  admin, column, expose, given_coated, given_design, given_fun_run, given_printed, hire,
-  history_colors, move, order, reorder, set_color, set_colors, set_drying, set_spoiled, skip_drying,
-  with_server, with_upgraded_server,
+  a2, a3, admin, column, expose, fun_run, given_coated, given_design, given_fun_run, given_one_job,
+  given_printed, history_colors, move, old_fun_run, order, reorder, set_color, set_colors,
+  set_drying, set_spoiled, skip_drying, time_at, with_server, with_upgraded_server,
 }
 
 with scenarios
@@ -23,22 +22,15 @@ fn summary() -> Text {
   "{queue.text_at("items.0.status")}: {labels}"
 }
 
-fn time_at(reply: Reply, path: Str) -> Moment? { json.decode<Moment?>(reply.json_at(path)) }
-
 fn first_order_time(field: Str) -> Moment? {
-  time_at(admin().get("/press-queue"), "items.0.{field}")
-}
-
-fn print_every_color(design: Int) {
-  for i, color in ["White", "Red", "Navy"] { _ = given_printed("A{i + 1}", design, color) }
+  (queue, path) = (admin().get("/press-queue"), "items.0.{field}")
+  if queue.json_at(path) == "null" { none } else { time_at(queue, path) }
 }
 
 test "a reorder is missing a screen that was washed, until another has been exposed and is dry" {
   with_server(() => {
-    skip_drying()
-    (ann, design) = (hire("ann"), given_fun_run())
-    print_every_color(design)
-    _ = (move(ann, 3, "clean"), reorder("Harriers", design))
+    ann = given_one_job()
+    _ = (move(ann, a3, "clean"), reorder("Harriers", fun_run))
     expect ann.get("/press-queue").json_at("items")
       == `[{"order_id":1,"customer":"Harriers","design_id":1,"design_name":"Fun Run",`
         + `"status":"missing","ready_at":null,"screens":[`
@@ -47,8 +39,8 @@ test "a reorder is missing a screen that was washed, until another has been expo
         + `{"color":"Navy","screen_id":null,"label":null,"ready_at":null}]}]`
 
     set_drying("exposed", 1h)
-    _ = move(ann, 3, "coated")
-    exposed_at = json.decode<Moment>(expose(ann, 3, design, "Navy").json_at("moved_at"))
+    _ = move(ann, a3, "coated")
+    exposed_at = time_at(expose(ann, a3, fun_run, "Navy"), "moved_at")
     expect summary() == "drying: A1 A2 A3" and first_order_time("ready_at") == exposed_at + 1h
 
     set_drying("exposed", 0s)
@@ -63,25 +55,23 @@ test "a reorder is missing a screen that was washed, until another has been expo
 
 test "a spoiled screen doesn't count, but is still held" {
   with_server(() => {
-    skip_drying()
-    (ann, design) = (hire("ann"), given_fun_run())
-    print_every_color(design)
-    _ = reorder("Harriers", design)
+    ann = given_one_job()
+    _ = reorder("Harriers", fun_run)
     expect summary() == "ready: A1 A2 A3"
 
-    (shown, history) = (ann.get("/screens/2"), ann.get("/screens/2/history"))
-    expect set_spoiled(2, true, ann).text_at("moved_at") == shown.text_at("moved_at")
+    (shown, history) = (ann.get("/screens/{a2}"), ann.get("/screens/{a2}/history"))
+    expect set_spoiled(a2, true, ann).text_at("moved_at") == shown.text_at("moved_at")
     expect summary() == "missing: A1 null A3"
-    expect ann.get("/screens/2/history").body == history.body
-    held = move(ann, 2, "clean")
+    expect ann.get("/screens/{a2}/history").body == history.body
+    held = move(ann, a2, "clean")
     expect held.status() == 409 and held.text_at("code") == "held"
 
-    _ = set_spoiled(2, false, ann)
+    _ = set_spoiled(a2, false, ann)
     expect summary() == "ready: A1 A2 A3"
 
-    _ = (set_spoiled(2, true, ann), admin().post("/orders/1/cancel", ""))
-    expect move(ann, 2, "clean").json_at("spoiled") == "false"
-    for refused in [set_spoiled(2, true, ann), set_color(2, "Red")] {
+    _ = (set_spoiled(a2, true, ann), admin().post("/orders/1/cancel", ""))
+    expect move(ann, a2, "clean").json_at("spoiled") == "false"
+    for refused in [set_spoiled(a2, true, ann), set_color(a2, "Red")] {
       expect refused.status() == 409 and refused.text_at("code") == "no_stencil"
     }
   })
@@ -129,8 +119,6 @@ test "an order is drying until the last of its screens is dry" {
   })
 }
 
-const old_design: Sql = "insert into design (name, name_key) values ('Fun Run', 'fun run')"
-
 const old_reorder: Sql =
   "insert into customer_order (customer, design_id, is_reorder) values ('Harriers', 1, true)"
 
@@ -140,7 +128,7 @@ test "of screens that will be ready at the same moment, an entry names the lowes
     select n, 'A' || n, 'a' || n, 'exposed', 1, now() from unnest(array[2, 1, 3]) n
     """
 
-  with_upgraded_server([old_design, old_reorder, screens], () => {
+  with_upgraded_server([old_fun_run, old_reorder, screens], () => {
     set_drying("exposed", 24h)
     expect summary() == "drying: A1"
   })
@@ -148,7 +136,7 @@ test "of screens that will be ready at the same moment, an entry names the lowes
 
 test "screens from before there were colors count until their design has some, and once given one" {
   rows: List<Sql> = [
-    old_design,
+    old_fun_run,
     old_reorder,
     """
       insert into screen (label, label_key, stage, design_id, moved_at)
@@ -215,7 +203,7 @@ test "a screen is ready at the very end of its drying time, both as shown and as
     design = given_design("Fun Run")
     set_drying("exposed", 1h)
     _ = order("Harriers", design)
-    dry_at = json.decode<Moment>(expose(admin(), given_coated("A1"), design).json_at("ready_at"))
+    dry_at = time_at(expose(admin(), given_coated("A1"), design), "ready_at")
 
     with db.Pool = db.new_pool(), db.Db = test_db.of_scene() {
       for (now, status) in [(dry_at - 1ms, Status.drying), (dry_at, Status.ready)] {

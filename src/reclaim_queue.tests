@@ -1,8 +1,8 @@
 import sql
 import server/scenarios { Reply, move_clock }
 import ./shop {
-  admin, expose, given_design, given_printed, given_screen, hire, move, order, reorder, set_drying,
-  skip_drying, with_server, with_upgraded_server,
+  admin, expose, given_design, given_printed, given_screen, hire, move, old_fun_run, order, reorder,
+  set_drying, skip_drying, with_server, with_upgraded_server,
 }
 
 with scenarios
@@ -55,7 +55,7 @@ test "washable screens come first, then drying ones and then held ones, across p
 
 test "screens that were printed at the same moment are each listed once, across pages" {
   rows: List<Sql> = [
-    "insert into design (name, name_key) values ('Fun Run', 'fun run')",
+    old_fun_run,
     """
       insert into screen (id, label, label_key, stage, design_id, moved_at)
       select n, 'A' || n, 'a' || n, 'printed', 1, now() from unnest(array[2, 3, 1]) n

@@ -1,40 +1,16 @@
-import server/scenarios { Reply, TestClient, anonymous, move_clock }
+import server/scenarios { Reply, anonymous, move_clock }
 import ./races { race, race_either_way, saving_color_or_screen, saving_history, saving_order }
 import ./shop {
-  admin, column, expose, given_coated, given_design, given_fun_run, given_printed, given_screen,
-  given_two_jobs, hire, move, order, reclaim, reorder, set_color, set_drying, set_spoiled,
-  skip_drying, with_server,
+  a1, a2, a3, admin, chess_club, column, expose, fun_run, given_coated, given_design, given_one_job,
+  given_printed, given_screen, given_two_jobs, hire, history_size, move, order, print_as, reclaim,
+  reorder, set_color, set_drying, set_spoiled, with_server,
 }
 
 with scenarios
 
-const fun_run = 1
-const a1 = 1
-const a2 = 2
-const a3 = 3
-
-fn print_as(screen: Int, color: Str) {
-  _ = (move(admin(), screen, "coated"), expose(admin(), screen, fun_run, color))
-  expect move(admin(), screen, "printed").status() == 200
-}
-
-// Fun Run has a printed screen for each of its colors, and they weren't printed in order of id.
-fn with_job(scene: fn(TestClient)) {
-  with_server(() => {
-    skip_drying()
-    _ = (given_fun_run(), given_screen("A1"), given_screen("A2"), given_screen("A3"))
-    for (screen, color) in [(a3, "Navy"), (a1, "White"), (a2, "Red")] { print_as(screen, color) }
-    scene(hire("Ann"))
-  })
-}
-
 fn labels(reply: Reply, list: Str = "reclaimed") -> Text {
   expect reply.status() == 200
   column(reply, list, "label").join(" ").replace("\"", "")
-}
-
-fn history_size(screen: Int) -> Int {
-  admin().get("/screens/{screen}/history").int_at("items.size")
 }
 
 // All that's shown of these screens, with their histories.
@@ -43,7 +19,8 @@ fn records(screens: [Int]) -> List<Text> {
 }
 
 test "a design's screens are reclaimed in order of id, each as a move would leave it" {
-  with_job(ann => {
+  with_server(() => {
+    ann = given_one_job()
     _ = order("Harriers", fun_run)
     set_drying("clean", 1h)
     before = (ann.get("/designs").body, ann.get("/orders").body)
@@ -68,7 +45,8 @@ test "a design's screens are reclaimed in order of id, each as a move would leav
 }
 
 test "spare and spoiled screens are reclaimed too, and no other design's" {
-  with_job(ann => {
+  with_server(() => {
+    ann = given_one_job()
     _ = (given_printed("A4", fun_run, "Red"), set_spoiled(a2, true))
     chess = given_design("Chess Club")
     others = [given_printed("B1", chess), given_coated("C1")]
@@ -83,7 +61,8 @@ test "spare and spoiled screens are reclaimed too, and no other design's" {
 }
 
 test "reclaiming a design needs a token and a design, and a second time finds nothing" {
-  with_job(ann => {
+  with_server(() => {
+    ann = given_one_job()
     before = records([a1, a2, a3])
     expect reclaim(anonymous(), fun_run).status() == 401 and reclaim(ann, 999).status() == 404
     expect records([a1, a2, a3]) == before
@@ -96,10 +75,11 @@ test "reclaiming a design needs a token and a design, and a second time finds no
 }
 
 test "a retry gets the first reply, and leaves a screen that has been printed again" {
-  with_job(ann => {
+  with_server(() => {
+    ann = given_one_job()
     keyed = ann.with_header("idempotency-key", "k")
     first = reclaim(keyed, fun_run)
-    print_as(a1, "White")
+    print_as(a1, fun_run, "White")
 
     retry = reclaim(keyed, fun_run)
     expect labels(retry) == "A1 A2 A3" and retry.body == first.body
@@ -109,7 +89,8 @@ test "a retry gets the first reply, and leaves a screen that has been printed ag
 
 test "more screens than a page holds are reclaimed in one reply" {
   set_time_limit(120s)
-  with_job(ann => {
+  with_server(() => {
+    ann = given_one_job()
     for n in 4..=150 { _ = given_printed("A{n}", fun_run, "White") }
     expect column(reclaim(ann, fun_run), "reclaimed", "id") == List.filled_by(150, i => "{i + 1}")
     expect ann.get("/reclaim-queue").int_at("items.size") == 0
@@ -119,7 +100,8 @@ test "more screens than a page holds are reclaimed in one reply" {
 // ## Screens that can't be reclaimed
 
 test "a reorder holds all of a design's screens, spoiled or not, until it's closed" {
-  with_job(ann => {
+  with_server(() => {
+    ann = given_one_job()
     _ = (set_spoiled(a2, true), reorder("Harriers", fun_run))
     before = records([a1, a2, a3])
     for reply in [reclaim(ann, fun_run), reclaim(admin(), fun_run)] {
@@ -142,22 +124,23 @@ test "a reclaim that left its screens uses up its idempotency key, so a new try 
       (ann.with_header("idempotency-key", "a"), ann.with_header("idempotency-key", "b"))
     _ = reorder("Harriers", fun_run)
     first = reclaim(key_a, fun_run)
-    expect labels(first, "refused") == "A1 A2"
+    expect labels(first, "refused") == "A1 A2 A3"
     expect column(first, "refused", "code").all(code => code == `"held"`)
 
     expect admin().post("/orders/1/fulfill", "").status() == 200
     retry = reclaim(key_a, fun_run)
     expect retry.status() == 200 and retry.body == first.body
-    other = reclaim(key_a, 2)
+    other = reclaim(key_a, chess_club)
     expect other.status() == 409 and other.text_at("code") == "key_reused"
-    expect labels(ann.get("/screens?stage=printed"), "items") == "A1 A2 B1"
+    expect labels(ann.get("/screens?stage=printed"), "items") == "A1 A2 A3 B1"
 
-    expect labels(reclaim(key_b, fun_run)) == "A1 A2"
+    expect labels(reclaim(key_b, fun_run)) == "A1 A2 A3"
   })
 }
 
 test "a screen that's drying or only exposed is told why it's left, and the rest are reclaimed" {
-  with_job(ann => {
+  with_server(() => {
+    ann = given_one_job()
     move_clock(1h)
     (wet, exposed) = (given_printed("A4", fun_run, "Red"), given_coated("A5"))
     _ = expose(ann, exposed, fun_run, "Red")
@@ -177,7 +160,8 @@ test "a screen that's drying or only exposed is told why it's left, and the rest
 }
 
 test "a screen that's both drying and held is given its time, and its reorders are named" {
-  with_job(ann => {
+  with_server(() => {
+    ann = given_one_job()
     set_drying("printed", 1h)
     _ = reorder("Harriers", fun_run)
     (reply, moved) = (reclaim(ann, fun_run), move(ann, a1, "clean"))
@@ -188,7 +172,8 @@ test "a screen that's both drying and held is given its time, and its reorders a
 }
 
 test "a reorder isn't named if its design has no printed screen to hold" {
-  with_job(ann => {
+  with_server(() => {
+    ann = given_one_job()
     chess = given_design("Chess Club")
     _ = reorder("Knights", chess)
     expect reclaim(ann, chess).body == `{"reclaimed":[]}`
@@ -203,7 +188,8 @@ test "a reorder isn't named if its design has no printed screen to hold" {
 
 test "a screen that's moved to clean as its design is reclaimed is washed by just one of them" {
   is_ann_first = each(true, false)
-  with_job(ann => {
+  with_server(() => {
+    ann = given_one_job()
     bo = hire("Bo")
     (reply, moved) = race_either_way(
       saving_color_or_screen,
@@ -223,7 +209,8 @@ test "a screen that's moved to clean as its design is reclaimed is washed by jus
 }
 
 test "of two workers who reclaim a design at once, the later finds nothing" {
-  with_job(ann => {
+  with_server(() => {
+    ann = given_one_job()
     bo = hire("Bo")
     (first, later) = race(
       stall_at: saving_color_or_screen,
@@ -237,7 +224,8 @@ test "of two workers who reclaim a design at once, the later finds nothing" {
 
 test "a correction and a design's reclaim take turns, so the history has the color that went" {
   is_correction_first = each(true, false)
-  with_job(ann => {
+  with_server(() => {
+    ann = given_one_job()
     (corrected, reply) = race_either_way(
       saving_color_or_screen,
       is_correction_first,
@@ -251,7 +239,8 @@ test "a correction and a design's reclaim take turns, so the history has the col
 }
 
 test "a design's reclaim waits for a reorder that's on its way in, and washes nothing" {
-  with_job(ann => {
+  with_server(() => {
+    ann = given_one_job()
     (entered, reply) = race(
       stall_at: saving_order,
       first: () => reorder("Harriers", fun_run),
@@ -265,7 +254,8 @@ test "a design's reclaim waits for a reorder that's on its way in, and washes no
 
 test "a reorder or a longer drying time waits for a design's reclaim that has passed its checks" {
   is_reorder = each(true, false)
-  with_job(ann => {
+  with_server(() => {
+    ann = given_one_job()
     (reply, queue_once_saved) = race(
       stall_at: saving_history,
       first: () => reclaim(ann, fun_run),
@@ -285,15 +275,16 @@ test "a reorder or a longer drying time waits for a design's reclaim that has pa
 }
 
 test "a screen that changes design while the reclaim waits for another is left alone" {
-  with_job(ann => {
+  with_server(() => {
+    ann = given_one_job()
     (chess, late) = (given_design("Chess Club"), given_screen("A4"))
     (reply, before) = race(
       stall_at: "select from screen where id = 1 for update",
       first: () => reclaim(ann, fun_run),
       second: () => {
-        _ = (move(admin(), a2, "clean"), move(admin(), a2, "coated"), expose(admin(), a2, chess))
-        expect move(admin(), a2, "printed").int_at("design_id") == chess
-        print_as(late, "Red")
+        _ = move(admin(), a2, "clean")
+        print_as(a2, chess)
+        print_as(late, fun_run, "Red")
         admin().get("/reclaim-queue")
       },
     )
@@ -306,7 +297,8 @@ test "a screen that changes design while the reclaim waits for another is left a
 
 test "whatever fails, a design's screens are reclaimed together, and a retry lists them" {
   set_time_limit(120s)
-  with_job(ann => {
+  with_server(() => {
+    ann = given_one_job()
     keyed = ann.with_header("idempotency-key", "k")
     _ = simulate(() => reclaim(keyed, fun_run))
     sizes = [a1, a2, a3].map(screen => history_size(screen))

@@ -16,6 +16,9 @@ pub fn with_server(scene: fn()) {
 
 const migrations_in_first_release = 15
 
+// Fun Run, as the first release stored it.
+pub const old_fun_run: Sql = "insert into design (name, name_key) values ('Fun Run', 'fun run')"
+
 // The database is the first release's when it's given `rows`, so they needn't keep the later rules.
 // The server then runs the other migrations.
 pub fn with_upgraded_server(rows: [Sql], scene: fn()) {
@@ -109,27 +112,55 @@ pub fn given_coated(label: Str) -> Int {
   screen
 }
 
-// Call `skip_drying` first.
+// Takes a clean screen to printed. Call `skip_drying` first.
+pub fn print_as(screen: Int, design: Int, color: Str? = none) {
+  expect move(admin(), screen, "coated").status() == 200
+  expect expose(admin(), screen, design, color).status() == 200
+  expect move(admin(), screen, "printed").int_at("design_id") == design
+}
+
 pub fn given_printed(label: Str, design: Int, color: Str? = none) -> Int {
-  screen = given_coated(label)
-  _ = expose(admin(), screen, design, color)
-  expect move(admin(), screen, "printed").status() == 200
+  screen = given_screen(label)
+  print_as(screen, design, color)
   screen
 }
 
-// Screens 1 and 2 are printed as Fun Run's White and Red, and 3 with Chess Club. Those are designs
-// 1 and 2. Returns a worker, whose account is 2.
-pub fn given_two_jobs() -> TestClient {
+// The ids of the designs and the screens that the next two functions add to an empty shop.
+pub const fun_run = 1
+pub const chess_club = 2
+pub const a1 = 1
+pub const a2 = 2
+pub const a3 = 3
+pub const b1 = 4
+
+// A1, A2 and A3 are printed as Fun Run's White, Red and Navy, but not in order of id. Nothing needs
+// to dry. Returns Ann, a worker whose account is 2.
+pub fn given_one_job() -> TestClient {
   skip_drying()
-  fun_run = admin().post("/designs", `{"name":"Fun Run","colors":["White","Red"]}`).int_at("id")
-  _ = (given_printed("A1", fun_run, "White"), given_printed("A2", fun_run, "Red"))
-  _ = given_printed("B1", given_design("Chess Club"))
+  _ = (given_fun_run(), given_screen("A1"), given_screen("A2"), given_screen("A3"))
+  for (screen, color) in [(a3, "Navy"), (a1, "White"), (a2, "Red")] {
+    print_as(screen, fun_run, color)
+  }
+
   hire("Ann")
 }
+
+// The same, and B1 is printed with Chess Club, which has no colors.
+pub fn given_two_jobs() -> TestClient {
+  ann = given_one_job()
+  _ = given_printed("B1", given_design("Chess Club"))
+  ann
+}
+
+pub fn time_at(reply: Reply, path: Str) -> Moment { json.decode<Moment>(reply.json_at(path)) }
 
 // The JSON of one field of each item in a list.
 pub fn column(reply: Reply, list: Str, field: Str) -> List<Text> {
   List.filled_by(reply.int_at("{list}.size"), i => reply.json_at("{list}.{i}.{field}"))
+}
+
+pub fn history_size(screen: Int) -> Int {
+  admin().get("/screens/{screen}/history").int_at("items.size")
 }
 
 pub fn history_colors(screen: Int) -> List<Text> {
