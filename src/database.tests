@@ -22,15 +22,24 @@ fn send(statements: [Sql]) {
   with db.Pool = db.new_pool(), db.Db = test_db.of_scene() { transact(statements) }
 }
 
-// Returns whether the database committed the statements. If it didn't, `rule` has to be why.
-fn commits(rule: Str, statements: [Sql]) -> Bool {
-  send(statements) catch e {
-    expect e.cause is :rejected and "{e}".contains(rule)
-    return false
+// What the database made of a write. A refusal names the rule or the constraint that was broken.
+type Verdict = committed | rule(Text) | constraint(Text) | foreign_key(Text)
+
+// Any other kind of failure fails the test.
+fn verdict_of(write: fn() fails error.Error) -> Verdict {
+  write() catch e {
+    return match e.cause {
+      :rejected => :rule("{e}".trim_prefix("it broke the rule "))
+      :constraint(name) => :constraint(name)
+      :foreign_key(name) => :foreign_key(name)
+      else => fail e
+    }
   }
 
-  true
+  :committed
 }
+
+fn verdict(statements: [Sql]) -> Verdict { verdict_of(() => send(statements)) }
 
 // These are about screen 1, and are dated `ahead` of the clock.
 fn bare_move(to: Str, design_id: Int?, ahead: Duration = 0s) -> Sql {
@@ -55,8 +64,8 @@ fn recorded_move(from: Str, to: Str, design_id: Int?, ahead: Duration = 0s) -> L
 test "the database refuses to skip a stage" {
   with_server(() => {
     (_, design) = (given_screen("A1"), given_design("Fun Run"))
-    expect not commits("stages_in_order", recorded_move("clean", "exposed", design))
-    expect commits("stages_in_order", recorded_move("clean", "coated", none))
+    expect verdict(recorded_move("clean", "exposed", design)) == :rule("stages_in_order")
+    expect verdict(recorded_move("clean", "coated", none)) == :committed
   })
 }
 
@@ -66,23 +75,24 @@ test "the database refuses to move a wet screen" {
     set_drying("coated", 1h)
     _ = move(admin(), given_screen("A1"), "coated")
     move_clock(59m)
-    expect not commits("dries_before_moving", recorded_move("coated", "exposed", design))
+    expect verdict(recorded_move("coated", "exposed", design)) == :rule("dries_before_moving")
     move_clock(1m)
-    expect commits("dries_before_moving", recorded_move("coated", "exposed", design))
+    expect verdict(recorded_move("coated", "exposed", design)) == :committed
   })
 }
 
 // A refusal by `move_is_dated_now` has its message in place of its name.
-const misdated: Str = "The clock was set back"
+const misdated: Verdict =
+  :rule("The clock was set back during the move, so it wasn't made. Try again.")
 
 test "a wet screen can't be moved by dating the move in the future" {
   with_server(() => {
     design = given_design("Fun Run")
     set_drying("coated", 1h)
     _ = move(admin(), given_screen("A1"), "coated")
-    expect not commits(misdated, recorded_move("coated", "exposed", design, ahead: 2h))
+    expect verdict(recorded_move("coated", "exposed", design, ahead: 2h)) == misdated
     move_clock(1h - 1s)
-    expect not commits(misdated, recorded_move("coated", "exposed", design, ahead: 1s))
+    expect verdict(recorded_move("coated", "exposed", design, ahead: 1s)) == misdated
   })
 }
 
@@ -90,7 +100,7 @@ test "a screen can't be dried by dating its move in the past" {
   with_server(() => {
     _ = given_screen("A1")
     for ago in [2h, 2ms] {
-      expect not commits(misdated, recorded_move("clean", "coated", none, ahead: -ago))
+      expect verdict(recorded_move("clean", "coated", none, ahead: -ago)) == misdated
     }
   })
 }
@@ -101,14 +111,15 @@ test "a screen can't be dried by changing the time of its last move" {
     (screen, design) = (given_screen("A1"), given_design("Fun Run"))
     set_drying("coated", 1h)
     _ = move(admin(), screen, "coated")
-    expect not commits("time_changes_by_moving", ["update screen set moved_at = moved_at - {2h}"])
+    expect verdict(["update screen set moved_at = moved_at - {2h}"])
+      == :rule("time_changes_by_moving")
     expect expose(admin(), screen, design).text_at("code") == "still_drying"
 
     // A clean screen with no time would pass for a new one, which is dry.
     skip_drying()
     _ = (expose(admin(), screen, design), move(admin(), screen, "printed"))
     expect move(admin(), screen, "clean").status() == 200
-    expect not commits("time_changes_by_moving", ["update screen set moved_at = null"])
+    expect verdict(["update screen set moved_at = null"]) == :rule("time_changes_by_moving")
   })
 }
 
@@ -117,10 +128,10 @@ test "the database refuses to reclaim a held screen, or to take its design away"
     skip_drying()
     design = given_design("Fun Run")
     _ = (given_printed("A1", design), reorder("Harriers", design), given_design("Chess Club"))
-    expect not commits("reorder_holds_screen", recorded_move("printed", "clean", design))
-    expect not commits("reorder_holds_screen", ["update screen set design_id = 2"])
+    expect verdict(recorded_move("printed", "clean", design)) == :rule("reorder_holds_screen")
+    expect verdict(["update screen set design_id = 2"]) == :rule("reorder_holds_screen")
     _ = admin().post("/orders/1/fulfill", "")
-    expect commits("reorder_holds_screen", recorded_move("printed", "clean", design))
+    expect verdict(recorded_move("printed", "clean", design)) == :committed
   })
 }
 
@@ -128,17 +139,17 @@ test "the database refuses a move that isn't recorded, and any change to the his
   with_server(() => {
     _ = given_screen("A1")
     statements = recorded_move("clean", "coated", none)
-    expect not commits("move_ends_history", statements[..1])
-    expect commits("move_ends_history", statements)
-    expect not commits("history_is_final", ["update stage_change set moved_by = 1"])
-    expect not commits("history_is_kept", ["delete from stage_change"])
+    expect verdict(statements[..1]) == :rule("move_ends_history")
+    expect verdict(statements) == :committed
+    expect verdict(["update stage_change set moved_by = 1"]) == :rule("history_is_final")
+    expect verdict(["delete from stage_change"]) == :rule("history_is_kept")
   })
 }
 
 test "the database refuses a history row for a move that never happened" {
   with_server(() => {
     _ = given_screen("A1")
-    expect not commits("history_follows_screen", [history_row("clean", "coated", none)])
+    expect verdict([history_row("clean", "coated", none)]) == :rule("history_follows_screen")
 
     // A second copy of a real move agrees with the screen, but it didn't happen twice.
     _ = move(admin(), 1, "coated")
@@ -146,13 +157,13 @@ test "the database refuses a history row for a move that never happened" {
       insert into stage_change (screen_id, from_stage, to_stage, design_id, moved_by, moved_at)
       select screen_id, from_stage, to_stage, design_id, moved_by, moved_at from stage_change
       """
-    expect not commits("history_follows_screen", [again])
+    expect verdict([again]) == :rule("history_follows_screen")
 
     earlier: Sql = """
       insert into stage_change (id, screen_id, from_stage, to_stage, moved_by, moved_at)
       select 0, screen_id, from_stage, to_stage, moved_by, moved_at from stage_change
       """
-    expect not commits("history_follows_screen", [earlier])
+    expect verdict([earlier]) == :rule("history_follows_screen")
   })
 }
 
@@ -160,7 +171,7 @@ test "a real move can't bring other rows into the history" {
   with_server(() => {
     (_, design) = (given_screen("A1"), given_design("Fun Run"))
     real = recorded_move("clean", "coated", none)
-    expect not commits("history_follows_screen", real + [history_row("clean", "coated", none)])
+    expect verdict(real + [history_row("clean", "coated", none)]) == :rule("history_follows_screen")
 
     whole_round: List<Sql> = [
       history_row("coated", "exposed", design),
@@ -168,7 +179,7 @@ test "a real move can't bring other rows into the history" {
       history_row("printed", "clean", design),
       history_row("clean", "coated", none),
     ]
-    expect not commits("history_follows_screen", real + whole_round)
+    expect verdict(real + whole_round) == :rule("history_follows_screen")
   })
 }
 
@@ -177,9 +188,9 @@ test "the history has to name the design that was washed out" {
     skip_drying()
     (run, chess) = (given_design("Fun Run"), given_design("Chess Club"))
     _ = given_printed("A1", run)
-    expect not commits("move_ends_history", recorded_move("printed", "clean", chess))
-    expect not commits("move_ends_history", recorded_move("printed", "clean", none))
-    expect commits("move_ends_history", recorded_move("printed", "clean", run))
+    expect verdict(recorded_move("printed", "clean", chess)) == :rule("move_ends_history")
+    expect verdict(recorded_move("printed", "clean", none)) == :rule("move_ends_history")
+    expect verdict(recorded_move("printed", "clean", run)) == :committed
   })
 }
 
@@ -193,9 +204,9 @@ fn new_screen(stage: Str, design_id: Int?, moved_at: Moment?) -> Sql {
 test "a new screen has to be clean, and never to have moved" {
   with_server(() => {
     design = given_design("Fun Run")
-    expect not commits("screen_starts_clean", [new_screen("printed", design, Clock.now())])
-    expect not commits("screen_starts_clean", [new_screen("clean", none, Clock.now())])
-    expect commits("screen_starts_clean", [new_screen("clean", none, none)])
+    expect verdict([new_screen("printed", design, Clock.now())]) == :rule("screen_starts_clean")
+    expect verdict([new_screen("clean", none, Clock.now())]) == :rule("screen_starts_clean")
+    expect verdict([new_screen("clean", none, none)]) == :committed
   })
 }
 
@@ -206,13 +217,14 @@ test "a hold can't be ended except by closing its reorder" {
     screen = given_printed("A1", design)
     _ = (reorder("Harriers", design), given_design("Chess Club"))
 
-    expect not commits("order_keeps_its_terms", ["update customer_order set is_reorder = false"])
-    expect not commits("order_keeps_its_terms", ["update customer_order set design_id = 2"])
-    expect not commits("order_keeps_its_terms", ["update customer_order set id = 2"])
-    expect not commits("order_is_kept", ["delete from customer_order"])
+    expect verdict(["update customer_order set is_reorder = false"])
+      == :rule("order_keeps_its_terms")
+    expect verdict(["update customer_order set design_id = 2"]) == :rule("order_keeps_its_terms")
+    expect verdict(["update customer_order set id = 2"]) == :rule("order_keeps_its_terms")
+    expect verdict(["delete from customer_order"]) == :rule("order_is_kept")
     expect move(admin(), screen, "clean").text_at("code") == "held"
 
-    expect commits("order_keeps_its_terms", ["update customer_order set status = 'canceled'"])
+    expect verdict(["update customer_order set status = 'canceled'"]) == :committed
     expect move(admin(), screen, "clean").status() == 200
   })
 }
@@ -226,10 +238,10 @@ test "a closed order stays closed, so a hold can't be lifted just for a reclaim"
     reopen: Sql = "update customer_order set status = 'pending'"
     reclaim = recorded_move("printed", "clean", design)
 
-    expect not commits("reorder_holds_screen", reclaim + [close, reopen])
-    expect commits("reorder_holds_screen", reclaim + [close])
-    expect not commits("order_stays_closed", [reopen])
-    expect not commits("order_stays_closed", ["update customer_order set status = 'canceled'"])
+    expect verdict(reclaim + [close, reopen]) == :rule("reorder_holds_screen")
+    expect verdict(reclaim + [close]) == :committed
+    expect verdict([reopen]) == :rule("order_stays_closed")
+    expect verdict(["update customer_order set status = 'canceled'"]) == :rule("order_stays_closed")
   })
 }
 
@@ -243,10 +255,11 @@ fn new_order(design_id: Int, is_reorder: Bool) -> Sql {
 test "a design's later orders can't be entered as first ones, which would hold nothing" {
   with_server(() => {
     (run, chess) = (given_design("Fun Run"), given_design("Chess Club"))
-    expect not commits("later_order_is_reorder", [new_order(run, false), new_order(run, false)])
-    expect commits("later_order_is_reorder", [new_order(run, false), new_order(run, true)])
-    expect not commits("later_order_is_reorder", [new_order(run, false)])
-    expect commits("later_order_is_reorder", [new_order(chess, false)])
+    expect verdict([new_order(run, false), new_order(run, false)])
+      == :rule("later_order_is_reorder")
+    expect verdict([new_order(run, false), new_order(run, true)]) == :committed
+    expect verdict([new_order(run, false)]) == :rule("later_order_is_reorder")
+    expect verdict([new_order(chess, false)]) == :committed
   })
 }
 
@@ -262,10 +275,8 @@ test "a design never has two first orders, whatever their ids, and a reorder is 
   with_server(() => {
     _ = given_design("Fun Run")
     send([numbered_order(20, false)])
-    with db.Pool = db.new_pool(), db.Db = test_db.of_scene() {
-      expect is_refused([numbered_order(id, is_reorder)]) == not is_reorder
-    }
-
+    found = verdict([numbered_order(id, is_reorder)])
+    expect if is_reorder { found is :committed } else { found is :rule(_) }
     expect order("Striders", 1).json_at("is_reorder") == "true"
   })
 }
@@ -286,9 +297,9 @@ test "a screen keeps its design from exposure until it's reclaimed" {
     skip_drying()
     (screen, run, chess) = (given_screen("A1"), given_design("Fun Run"), given_design("Chess Club"))
     _ = (move(admin(), screen, "coated"), expose(admin(), screen, run))
-    expect not commits("screen_keeps_its_design", recorded_move("exposed", "printed", chess))
-    expect commits("screen_keeps_its_design", recorded_move("exposed", "printed", run))
-    expect not commits("screen_keeps_its_design", ["update screen set design_id = {chess}"])
+    expect verdict(recorded_move("exposed", "printed", chess)) == :rule("screen_keeps_its_design")
+    expect verdict(recorded_move("exposed", "printed", run)) == :committed
+    expect verdict(["update screen set design_id = {chess}"]) == :rule("screen_keeps_its_design")
   })
 }
 
@@ -307,18 +318,9 @@ test "a held screen can't be swapped for a clean one with its id" {
       with gone as (update screen set id = 2, label_key = 'old' returning label)
       insert into screen (id, label, label_key) select 1, label, 'a1' from gone
       """
-    expect not commits("screen_is_kept", [deleted])
-    expect not commits("screen_keeps_its_id", [renumbered])
+    expect verdict([deleted]) == :rule("screen_is_kept")
+    expect verdict([renumbered]) == :rule("screen_keeps_its_id")
   })
-}
-
-// Returns whether the constraint with this name refused the statements.
-fn breaks(constraint: Str, statements: [Sql]) -> Bool {
-  send(statements) catch e {
-    return e.cause == :constraint(constraint) or e.cause == :foreign_key(constraint)
-  }
-
-  false
 }
 
 test "a screen can't have a color that its design doesn't, whichever of them is changed" {
@@ -333,8 +335,12 @@ test "a screen can't have a color that its design doesn't, whichever of them is 
       "update design_color set name = 'Rose' where name = 'Red'",
       "delete from design_color where name = 'Red'",
     ]
-    for stray in strays { expect breaks("color_is_its_designs", [stray]) }
-    expect breaks("color_needs_stencil", ["update screen set color = 'Red' where id = 3"])
+    for stray in strays {
+      expect verdict([stray]) == :foreign_key("color_is_its_designs")
+    }
+
+    expect verdict(["update screen set color = 'Red' where id = 3"])
+      == :constraint("color_needs_stencil")
     send(["update screen set color = 'Navy' where id = 1"])
   })
 }
@@ -345,7 +351,8 @@ test "a screen can't stay spoiled once it's reclaimed" {
     design = given_design("Fun Run")
     _ = given_printed("A1", design)
     send(["update screen set spoiled = true"])
-    expect breaks("spoiled_needs_stencil", recorded_move("printed", "clean", design))
+    expect verdict(recorded_move("printed", "clean", design))
+      == :constraint("spoiled_needs_stencil")
   })
 }
 
@@ -367,9 +374,9 @@ test "the history has to name the color that was printed or washed out" {
       ("printed", "clean", wash),
     ]
     for (from, to, made) in moves {
-      expect not commits("move_records_color", [made, colored_row(from, to, none)])
-      expect not commits("move_records_color", [made, colored_row(from, to, "Navy")])
-      expect commits("move_records_color", [made, colored_row(from, to, "Red")])
+      expect verdict([made, colored_row(from, to, none)]) == :rule("move_records_color")
+      expect verdict([made, colored_row(from, to, "Navy")]) == :rule("move_records_color")
+      expect verdict([made, colored_row(from, to, "Red")]) == :committed
     }
   })
 }
@@ -444,19 +451,13 @@ test "one program's reorder stops another's reclaim that's on its way in" {
     design = given_design("Fun Run")
     screen = given_printed("A1", design)
 
-    (is_stopped, _) = race(
+    (reclaim, _) = race(
       stall_at: commit_lock,
-      first: () => {
-        send_stallable(recorded_move("printed", "clean", design)) catch e {
-          return e.cause is :rejected and "{e}".contains("reorder_holds_screen")
-        }
-
-        false
-      },
+      first: () => verdict_of(() => send_stallable(recorded_move("printed", "clean", design))),
       second: () => send([new_order(design, true)]),
     )
 
-    expect is_stopped
+    expect reclaim == :rule("reorder_holds_screen")
     expect history_size(screen) == 3
     expect move(admin(), screen, "clean").text_at("code") == "held"
   })
@@ -464,35 +465,32 @@ test "one program's reorder stops another's reclaim that's on its way in" {
 
 const stage_names: [Str; 4] = ["clean", "coated", "exposed", "printed"]
 
-// Returns whether a rule or a constraint refused the statements, whichever it was.
-fn is_refused(statements: [Sql]) -> Bool {
-  transact(statements) catch e { return e.cause is :rejected | :constraint(_) }
-  false
-}
-
-// Tries each write that's near the real move from `from` to `next`.
-fn refuse_near_misses(from: Str, next: Str, design_id: Int?) {
+// Each write that's near the real move from `from` to `next`.
+fn near_misses(from: Str, next: Str, design_id: Int?) -> List<List<Sql>> {
   [real_move, real_row] =
     recorded_move(from, next, design_id) else panic("a move is two statements")
   designs: List<Int?> = [none, 1, 2]
+  var misses = List<List<Sql>>()
   for to in stage_names {
     for design in designs {
       for ahead in [-2h, 0s, 2h] {
         is_real = to == next and ahead == 0s
-        expect is_refused([bare_move(to, design, ahead)])
-        if not is_real { expect is_refused(recorded_move(from, to, design, ahead)) }
+        misses.push([bare_move(to, design, ahead)])
+        if not is_real { misses.push(recorded_move(from, to, design, ahead)) }
 
         for row_from in stage_names {
           row = history_row(row_from, to, design, ahead)
-          expect is_refused([row])
-          expect is_refused([real_move, real_row, row])
+          misses.push([row])
+          misses.push([real_move, real_row, row])
           if not (is_real and row_from == from and design == design_id) {
-            expect is_refused([real_move, row])
+            misses.push([real_move, row])
           }
         }
       }
     }
   }
+
+  misses
 }
 
 test "in each stage, the only move that commits is the next, once dry and recorded as it was" {
@@ -505,10 +503,14 @@ test "in each stage, the only move that commits is the next, once dry and record
     for at in 1..=4 {
       (from, next) = (stage_names[at % 4], stage_names[(at + 1) % 4])
       design_id = if next == "coated" { none } else { some(1) }
-      expect not commits("dries_before_moving", recorded_move(from, next, design_id))
+      expect verdict(recorded_move(from, next, design_id)) == :rule("dries_before_moving")
       move_clock(4h)
+
+      // There are hundreds of these, so they share a connection.
       with db.Pool = db.new_pool(), db.Db = test_db.of_scene() {
-        refuse_near_misses(from, next, design_id)
+        for miss in near_misses(from, next, design_id) {
+          expect verdict_of(() => transact(miss)) is :rule(_) | :constraint(_)
+        }
       }
 
       send(recorded_move(from, next, design_id))
@@ -534,7 +536,7 @@ test "screens with a false or a missing history don't stop an upgrade, and can s
   with_upgraded_server(damage, () => {
     expect move(admin(), 1, "coated").status() == 200
     expect move(admin(), 2, "clean").status() == 200
-    expect not commits("history_follows_screen", [history_row("coated", "exposed", 1)])
+    expect verdict([history_row("coated", "exposed", 1)]) == :rule("history_follows_screen")
   })
 }
 
