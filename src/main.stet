@@ -1,5 +1,6 @@
 // An HTTP service that tracks a print shop's screens. Any number of copies can share the database.
-// NOTES.md lists the rules that must always hold, and README.md says what checks each of them.
+// NOTES.md lists the rules that must always hold, and README.md says what's proved and what's
+// tested.
 
 import cores
 import keys
